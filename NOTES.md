@@ -1,0 +1,20 @@
+# Notes
+
+## Open questions about the spec
+- **Does a line ever loop back, or count down?** The spec speaks only of breaks and branches. So the
+  map is a tree, with one route between any two places, and each section's numbers rise away from
+  the start of the line. A triangle can't be mapped, and a section that counts down is refused.
+- **Does a number occur twice if both are the same spot,** as where a branch carries on the main
+  line's numbers? Taken as no: it's accepted without a section, since no distance depends on which
+  was meant.
+- **What did the old module read?** The spec gives miles and chains, but asks for sums in yards. So
+  a position may end in odd yards, as in `3m 40ch 11yd`.
+
+## Rules that must always hold
+1. A distance that crosses no break or junction is exactly what the old module gives.
+2. Along one route, adjoining distances add up to the whole, to the yard.
+3. A position that occurs twice is refused unless its section is named. Nothing is ever guessed.
+4. A position that isn't on the track, such as one in a gap, is never given a distance.
+5. A distance is the track that you would walk: never negative, the same both ways, and never longer
+   than going by way of somewhere else.
+6. A changed distance is explained by the breaks and junctions crossed, with no yard left over.
