@@ -1,0 +1,81 @@
+// The map: sections of track, and the breaks and junctions that join them.
+import ./old_module { Mileage }
+
+// One spot on the track. `section` is an index into Railway.sections.
+pub data Place { section: Size, mileage: Mileage }
+
+// A section either carries the line on after a break in its numbering, or leaves it at a junction.
+pub type JoinKind = numbering_break | junction
+
+// Where a section begins: its own start is the same spot as `at`, on an earlier section.
+pub data Join { kind: JoinKind, at: Place }
+
+// A stretch of track whose numbers rise without a break, away from the start of the line.
+pub data Section { name: Text, start: Mileage, end: Mileage, join: Join?, note: Text = "" }
+
+pub fn Section.covers(self, mileage: Mileage) -> Bool { @start <= mileage <= @end }
+
+// The first section starts the line, and each of the others joins an earlier one. So the track is
+// a tree, with exactly one route between any two places.
+pub type Railway { pub readonly sections: List<Section> }
+  claim @sections.size > 0
+  claim every section in @sections { section.start < section.end }
+  claim every index, section in @sections {
+    match section.join {
+      none => index == 0
+      some(join) => join.at.section < index and @sections[join.at.section].covers(join.at.mileage)
+    }
+  }
+
+pub table BadSection | message: Str {
+  unnamed            | "the section has no name"
+  name_taken         | "an earlier section has the same name"
+  not_rising         | "the section has to end at a higher number than it starts"
+  first_is_joined    | "the first section starts the line, so it can't follow or leave another"
+  not_joined         | "the section has to follow or leave an earlier one"
+  joined_off_track   | "the section is joined to a place that isn't on the track"
+  break_before_end   | "a break has to be at the end of the section before it"
+  already_followed   | "another section already follows that one, so one of the two is a branch"
+}
+
+fn Section.check(self) {
+  if @name.is_empty() { fail BadSection.unnamed }
+  if @start >= @end { fail BadSection.not_rising }
+}
+
+pub fn Railway.new(take first: Section) -> Railway {
+  first.check()
+  if first.join is not none { fail BadSection.first_is_joined }
+  Railway { sections: [first] }
+}
+
+pub fn Railway.add(edit self, take section: Section) {
+  claim @sections == if succeeds { old @sections + [old section] } else { old @sections }
+
+  section.check()
+  if @find_section(section.name) is not none { fail BadSection.name_taken }
+  join = section.join else fail BadSection.not_joined
+  if not @has(join.at) { fail BadSection.joined_off_track }
+  if join.kind is :numbering_break {
+    if join.at != @end_of(join.at.section) { fail BadSection.break_before_end }
+    if @sections.any(other => other.join == join) { fail BadSection.already_followed }
+  }
+
+  @sections.push(section)
+}
+
+pub fn Railway.find_section(self, name: Str) -> Size? {
+  @sections.find_where(section => section.name == name)
+}
+
+pub fn Railway.has(self, place: Place) -> Bool {
+  place.section < @sections.size and @sections[place.section].covers(place.mileage)
+}
+
+pub fn Railway.start_of(self, section: Size) -> Place {
+  Place { section, mileage: @sections[section].start }
+}
+
+pub fn Railway.end_of(self, section: Size) -> Place {
+  Place { section, mileage: @sections[section].end }
+}
