@@ -79,3 +79,11 @@ pub fn Railway.start_of(self, section: Size) -> Place {
 pub fn Railway.end_of(self, section: Size) -> Place {
   Place { section, mileage: @sections[section].end }
 }
+
+// The place on an earlier section that is the same spot as this section's start.
+pub fn Railway.joined_at(self, section: Size) -> Place {
+  require 0 < section < @sections.size
+
+  join = @sections[section].join else panic("only the first section has no join")
+  join.at
+}

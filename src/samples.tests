@@ -40,3 +40,63 @@ pub fn valley() -> Railway {
 
   railway
 }
+
+// Tiny sections with much the same numbers, so that gaps, repeats and shared ends are common.
+type Small = Int where 0 <= it <= 7
+pub data SectionPlan { start: Small, extra_yards: Small, parent: Small, branch_at: Small? }
+
+pub fn planned(plans: [SectionPlan]) -> Railway {
+  var railway = Railway(Section { name: "S0", start: 2, end: 6, join: none })
+  for plan in plans.first_items(6) {
+    index = plan.parent % railway.sections.size
+    parent = railway.sections[index]
+    at = Place { section: index, mileage: min(parent.start + (plan.branch_at else 8), parent.end) }
+    as_break = Join { kind: :numbering_break, at }
+    is_break = plan.branch_at is none and not railway.sections.any(other => other.join == as_break)
+    railway.add(Section {
+      name: "S{railway.sections.size}",
+      start: plan.start,
+      end: plan.start + 1 + plan.extra_yards,
+      join: if is_break { as_break } else { Join { kind: :junction, at } },
+    })
+  }
+
+  railway
+}
+
+pub fn every_place(railway: Railway) -> List<Place> {
+  var places = List<Place>()
+  for index, section in railway.sections {
+    for at in section.start..=section.end { places.push(Place { section: index, mileage: at }) }
+  }
+
+  places
+}
+
+// A model of distance: walks out from a place a yard at a time, in every direction. It costs
+// nothing to step over a break or a junction.
+pub fn paced_from(railway: Railway, origin: Place) -> Map<Place, Int> {
+  var paces = Map<Place, Int>(), waiting: List<(Place, Int)> = [(origin, 0)]
+  while waiting.pop() is some((here, yards)) {
+    if paces.has(here) { continue }
+    paces[here] = yards
+    for index, section in railway.sections {
+      if index == here.section {
+        if here.mileage > section.start {
+          waiting.push((Place { ..here, mileage: here.mileage - 1 }, yards + 1))
+        }
+
+        if here.mileage < section.end {
+          waiting.push((Place { ..here, mileage: here.mileage + 1 }, yards + 1))
+        }
+      }
+
+      join = section.join else continue
+      start = Place { section: index, mileage: section.start }
+      if here == start { waiting.push((join.at, yards)) }
+      if here == join.at { waiting.push((start, yards)) }
+    }
+  }
+
+  paces
+}
