@@ -84,6 +84,8 @@ pub fn Railway.end_of(self, section: Size) -> Place {
 pub fn Railway.joined_at(self, section: Size) -> Place {
   require 0 < section < @sections.size
 
+  claim result.section < section and @has(result)
+
   join = @sections[section].join else panic("only the first section has no join")
   join.at
 }
