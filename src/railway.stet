@@ -20,6 +20,9 @@ pub fn Section.covers(self, mileage: Mileage) -> Bool { @start <= mileage <= @en
 pub type Railway { pub readonly sections: List<Section> }
   claim @sections.size > 0
   claim every section in @sections { section.start < section.end }
+  claim every later in 0..@sections.size {
+    every earlier in 0..later { @sections[earlier].name != @sections[later].name }
+  }
   claim every index, section in @sections {
     match section.join {
       none => index == 0

@@ -1,0 +1,102 @@
+// Finds the one spot on the track that a position means, or says why there isn't one.
+import ./old_module { Mileage }
+import ./railway { Place, Railway }
+import ./route
+import ./track
+
+// The numbers in a `gap` were skipped by the break at the start of that section.
+pub type Unplaced =
+  | ambiguous(sections: List<Size>)
+  | gap(section: Size)
+  | beyond_map
+  | outside(section: Size)
+  | unknown_section
+
+spec fn covers(railway: Railway, section: Int, mileage: Mileage) -> Bool {
+  railway.sections[section].start <= mileage <= railway.sections[section].end
+}
+
+// For a position whose section is named.
+pub fn in_section(railway: Railway, name: Str, mileage: Mileage) -> Place {
+  claim succeeds == any section in railway.sections {
+    section.name == name and section.start <= mileage <= section.end
+  }
+
+  claim if succeeds {
+    railway.has(result)
+      and railway.sections[result.section].name == name
+      and result.mileage == mileage
+  }
+
+  section = railway.find_section(name) else fail Unplaced.unknown_section
+  place = Place { section, mileage }
+  if not railway.has(place) { fail Unplaced.outside(section) }
+  place
+}
+
+// For a position with no section. Several sections may have the number where they meet, as when a
+// branch carries on the main line's numbers. That's still one spot, so it isn't ambiguous.
+pub fn anywhere(railway: Railway, mileage: Mileage) -> Place {
+  claim if succeeds { railway.has(result) and result.mileage == mileage }
+
+  // No other spot on the railway has this number.
+  claim if succeeds {
+    every section in 0..railway.sections.size {
+      if covers(railway, section, mileage) {
+        track.yards(railway, result, Place { section, mileage }) == 0
+      }
+    }
+  }
+
+  // It's refused only if no spot has the number, or two do.
+  claim if fails {
+    (every section in 0..railway.sections.size { not covers(railway, section, mileage) })
+      or any one in 0..railway.sections.size {
+        any other in 0..railway.sections.size {
+          covers(railway, one, mileage)
+            and covers(railway, other, mileage)
+            and track.yards(
+              railway,
+              Place { section: one, mileage },
+              Place { section: other, mileage },
+            ) > 0
+        }
+      }
+  }
+
+  sections = sections_with(railway, mileage)
+  [first, ..] = sections else fail why_missing(railway, mileage)
+  place = Place { section: first, mileage }
+  for section in sections[1..] {
+    if route.distance(railway, place, Place { section, mileage }) > 0 {
+      fail Unplaced.ambiguous(sections)
+    }
+  }
+
+  place
+}
+
+fn sections_with(railway: Railway, mileage: Mileage) -> List<Size> {
+  claim every section in result { railway.has(Place { section, mileage }) }
+  claim every section in 0..railway.sections.size {
+    if covers(railway, section, mileage) { result.has(section) }
+  }
+
+  var found = List<Size>()
+  for index, section in railway.sections {
+    if section.covers(mileage) { found.push(index) }
+  }
+
+  found
+}
+
+fn why_missing(railway: Railway, mileage: Mileage) -> Unplaced {
+  for index, section in railway.sections {
+    join = section.join else continue
+    if join.kind is :numbering_break and join.at.mileage < mileage < section.start {
+      return :gap(index)
+    }
+  }
+
+  :beyond_map
+}
