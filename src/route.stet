@@ -25,7 +25,7 @@ pub spec fn Route.passes(self, place: Place) -> Bool {
 }
 
 // Whether two places are the two sides of one break or junction.
-spec fn are_joined(railway: Railway, a: Place, b: Place) -> Bool {
+pub spec fn are_joined(railway: Railway, a: Place, b: Place) -> Bool {
   if not railway.has(a) or not railway.has(b) { return false }
   (later, earlier) = if a.section > b.section { (a, b) } else { (b, a) }
   section = railway.sections[later.section]
