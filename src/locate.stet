@@ -16,6 +16,17 @@ spec fn covers(railway: Railway, section: Int, mileage: Mileage) -> Bool {
   railway.sections[section].start <= mileage <= railway.sections[section].end
 }
 
+// No other spot on the railway has this place's number.
+pub spec fn is_only_spot(railway: Railway, place: Place) -> Bool {
+  require railway.has(place)
+
+  every section in 0..railway.sections.size {
+    if covers(railway, section, place.mileage) {
+      track.yards(railway, place, Place { ..place, section }) == 0
+    }
+  }
+}
+
 // For a position whose section is named.
 pub fn in_section(railway: Railway, name: Str, mileage: Mileage) -> Place {
   claim succeeds == any section in railway.sections {
@@ -38,15 +49,7 @@ pub fn in_section(railway: Railway, name: Str, mileage: Mileage) -> Place {
 // branch carries on the main line's numbers. That's still one spot, so it isn't ambiguous.
 pub fn anywhere(railway: Railway, mileage: Mileage) -> Place {
   claim if succeeds { railway.has(result) and result.mileage == mileage }
-
-  // No other spot on the railway has this number.
-  claim if succeeds {
-    every section in 0..railway.sections.size {
-      if covers(railway, section, mileage) {
-        track.yards(railway, result, Place { section, mileage }) == 0
-      }
-    }
-  }
+  claim if succeeds { is_only_spot(railway, result) }
 
   // It's refused only if no spot has the number, or two do.
   claim if fails {

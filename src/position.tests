@@ -1,0 +1,35 @@
+import ./railway { Section }
+import ./samples { SectionPlan, cutting, deviation, place, valley }
+
+fn refusal(text: Str) -> Text {
+  map = valley()
+  _ = read(map, text) catch refused { return refused.message }
+  "accepted"
+}
+
+expect read(valley(), "4m 00ch") == place(cutting, 4, 0)
+expect read(valley(), " 5m10ch  in  Deviation ") == place(deviation, 5, 10)
+
+test "a refusal says what's wrong" {
+  expect refusal("5m 10ch") == `5m 10ch is ambiguous: add "in Cutting" or "in Deviation"`
+  expect refusal("3m 43ch")
+    == "3m 43ch is in the gap between 3m 40ch in Riverside and 3m 46ch in Cutting"
+
+  expect refusal("9m") == "9m isn't in any section of the map"
+  expect refusal("2m in Quarry")
+    == "2m in Quarry is outside that section, which runs from 0m 00ch to 1m 30ch"
+
+  expect refusal("2m in Tunnel") == "2m in Tunnel names a section that isn't on the map"
+  expect refusal("2m 80ch in Riverside") == `"2m 80ch" has more than 79 chains`
+  expect refusal("") == `"" isn't a position such as 3m 40ch or 3m 40ch 11yd`
+}
+
+test "a section's name may itself have the word in" {
+  map = Railway(Section { name: "Halt in the Woods", start: 0, end: 1760, join: none })
+  expect read(map, "40ch in Halt in the Woods") == place(0, 0, 40)
+}
+
+test "every place reads back as it was written" (plans: List<SectionPlan>) {
+  map = samples.planned(plans)
+  for spot in samples.every_place(map) { expect read(map, write(map, spot)) == spot }
+}
