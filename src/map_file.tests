@@ -1,0 +1,42 @@
+import ./samples
+
+const valley_map: Str = embed "../sample/map.csv"
+const headings = "section,from,to,follows,leaves\n"
+
+fn fault(rows: Str) -> Text {
+  _ = read(headings + rows) catch bad { return "line {bad.line}: {bad.message}" }
+  "accepted"
+}
+
+expect read(valley_map) == samples.valley()
+
+test "a map starts with a section that's joined to nothing" {
+  expect fault("A,0m,1m,,\n") == "accepted"
+  expect fault("") == "line 1: the map has no sections"
+  expect fault(each("A,0m,1m,A,\n", "A,0m,1m,,0m in A\n"))
+    == "line 2: the first section starts the line, so it can't follow or leave another"
+}
+
+table Mistake    | row: Str            | message: Str {
+  unreadable     | "B,1m,2m 80ch,A,"   | `"2m 80ch" has more than 79 chains`
+  backward       | "B,2m,1m,A,"        | "the section has to end at a higher number than it starts"
+  same_name      | "A,1m,2m,A,"        | "an earlier section has the same name"
+  adrift         | "B,1m,2m,,"         | "the section has to follow or leave an earlier one"
+  follows_itself | "B,1m,2m,B,"        | `no earlier section is named "B"`
+  leaves_itself  | "B,1m,2m,,1m in B"  | `no earlier section is named "B"`
+  joined_twice   | "B,1m,2m,A,1m in A" | "a section can't both follow one and leave one"
+  bare_junction  | "B,1m,2m,,40ch"     | "a junction needs its section, as in 4m 10ch in Cutting"
+  off_track      | "B,1m,2m,,2m in A"  | "the section is joined to a place that isn't on the track"
+}
+
+test "a mistake in a row is reported with its line" {
+  mistake = each(Mistake.all)
+  expect fault("A,0m,1m,,\n{mistake.row}\n") == "line 3: {mistake.message}"
+}
+
+test "a damaged map is read or refused, and never panics" (at: u16, new_byte: u8?) {
+  var damaged = copy valley_map.bytes
+  index = Int(at) % damaged.size
+  if new_byte is some(byte) { damaged[index] = byte } else { damaged.truncate(index) }
+  _ = read(damaged.utf8_lossy()) catch _ { return }
+}
