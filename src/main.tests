@@ -1,0 +1,52 @@
+// These tests run the real main, and the real C module, on a simulated machine.
+import server/scenarios { CommandResult, run_command, write_file }
+
+const valley_map: [u8] = embed "../sample/map.csv"
+
+fn with_samples(scene: fn()) {
+  scenarios.run(main, autostart: false, files: [("map.csv", valley_map)], scene)
+}
+
+fn failed(exit_code: u8, message: Str) -> CommandResult {
+  CommandResult { exit_code, stderr: "chainage: {message}\n" }
+}
+
+test "a changed distance is explained" with scenarios {
+  with_samples(() => {
+    expect run_command(`distance map.csv 3m "5m 10ch in Deviation"`) == CommandResult {
+      stdout: """
+        3m 00ch in Riverside to 5m 10ch in Deviation
+          2m 24ch (4,048 yd), was 2m 10ch (3,740 yd)
+             -6ch  gap: 3m 40ch in Riverside is 3m 46ch in Cutting (curve eased)
+            +20ch  repeat: 5m 20ch in Cutting is 5m 00ch in Deviation
+
+        """,
+    }
+  })
+}
+
+test "a distance is refused if either end can't be placed" with scenarios {
+  with_samples(() => {
+    ambiguous = failed(1, `5m10ch is ambiguous: add "in Cutting" or "in Deviation"`)
+    expect run_command("distance map.csv 3m 5m10ch") == ambiguous
+    expect run_command("distance map.csv 5m10ch 3m") == ambiguous
+    expect run_command("distance map.csv 5m10ch 5m10ch") == ambiguous
+    expect run_command("distance map.csv 3m 3m80ch")
+      == failed(1, `"3m80ch" has more than 79 chains`)
+  })
+}
+
+test "a map that can't be used stops the run" with scenarios {
+  with_samples(() => {
+    expect run_command("distance none.csv 1m 2m") == failed(2, `"none.csv": no such file or folder`)
+    write_file("bad.csv", "section,from,to,follows,leaves\nA,0m,3m,,\nB,4m,5m,C,\n")
+    expect run_command("distance bad.csv 1m 2m")
+      == failed(2, `bad.csv: line 3: no earlier section is named "C"`)
+  })
+}
+
+test "a wrong command line exits with 2" with scenarios {
+  with_samples(() => {
+    expect run_command(each("", "distance map.csv 1m", "measure")).exit_code == 2
+  })
+}
