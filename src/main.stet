@@ -1,10 +1,12 @@
 // chainage distance MAP FROM TO
+// chainage works MAP WORKS
 import cli
 import io
 import system
 import ./map_file
 import ./position
 import ./railway { Railway }
+import ./recheck { Findings }
 import ./report
 import ./sheet
 
@@ -12,6 +14,7 @@ import ./sheet
 // as "5m 10ch", or with its section, as "5m 10ch in Cutting".
 type Command =
   | distance(map: cli.File, from: Text, to: Text)  // measure the track between two positions
+  | works(map: cli.File, works: cli.File)          // recalculate the length of each job
 
 Command is cli.Cli
 
@@ -47,9 +50,18 @@ fn measure_one(railway: Railway, from: Str, to: Str) -> Outcome {
   :all_placed
 }
 
+fn print_findings(findings: Findings) -> Outcome {
+  print(findings.text())
+  if findings.has_refusals() { :refused } else { :all_placed }
+}
+
 fn run(command: Command) -> Outcome {
   match command {
     :distance(map, from, to) => measure_one(with_sheet(map, map_file.read), from, to)
+    :works(map, works) => {
+      railway = with_sheet(map, map_file.read)
+      print_findings(with_sheet(works, text => recheck.works(railway, text)))
+    }
   }
 }
 

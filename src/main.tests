@@ -36,6 +36,26 @@ test "a distance is refused if either end can't be placed" with scenarios {
   })
 }
 
+test "works exits with 1 only if a job was refused" with scenarios {
+  with_samples(() => {
+    write_file("works.csv", "job,from,to\nDrains,3m,4m\n")
+    changed = run_command("works map.csv works.csv")
+    expect changed.exit_code == 0 and changed.stdout.ends_with("1 changed, 0 refused\n")
+
+    write_file("works.csv", "job,from,to\nTrees,5m,6m\nDrains,3m,4m\n")
+    refused = run_command("works map.csv works.csv")
+    expect refused.exit_code == 1 and refused.stdout.ends_with("1 changed, 1 refused\n")
+  })
+}
+
+test "a damaged works file gives no report, not even a partial one" with scenarios {
+  with_samples(() => {
+    write_file("works.csv", "job,from,to\nDrains,3m,4m\n\"Trees,5m,6m\n")
+    expect run_command("works map.csv works.csv")
+      == failed(2, "works.csv: line 3: a quote isn't closed")
+  })
+}
+
 test "a map that can't be used stops the run" with scenarios {
   with_samples(() => {
     expect run_command("distance none.csv 1m 2m") == failed(2, `"none.csv": no such file or folder`)

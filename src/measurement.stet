@@ -18,6 +18,8 @@ pub data Adjustment { reason: Reason, yards: Int }
 
 pub data Measurement { yards: Int, old_yards: Int, adjustments: List<Adjustment> }
 
+pub fn Measurement.is_changed(self) -> Bool { @yards != @old_yards }
+
 // An adjustment is never a balancing figure. Its size follows from its reason.
 spec fn Adjustment.is_justified(self, railway: Railway, old_yards: Int) -> Bool {
   match @reason {

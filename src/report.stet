@@ -22,7 +22,7 @@ pub fn span(railway: Railway, from: Place, to: Place) -> Text {
 
 // The new figure, and if it has changed, the old one and a line for each adjustment.
 pub fn figures(railway: Railway, measured: Measurement) -> List<Text> {
-  if measured.yards == measured.old_yards { return ["{length(measured.yards)}, unchanged"] }
+  if not measured.is_changed() { return ["{length(measured.yards)}, unchanged"] }
 
   var lines: List<Text> = ["{length(measured.yards)}, was {length(measured.old_yards)}"]
   var width = 0
