@@ -1,5 +1,6 @@
 // chainage distance MAP FROM TO
 // chainage works MAP WORKS
+// chainage assets MAP ASSETS
 import cli
 import io
 import system
@@ -15,6 +16,7 @@ import ./sheet
 type Command =
   | distance(map: cli.File, from: Text, to: Text)  // measure the track between two positions
   | works(map: cli.File, works: cli.File)          // recalculate the length of each job
+  | assets(map: cli.File, assets: cli.File)        // check the position of each asset
 
 Command is cli.Cli
 
@@ -61,6 +63,10 @@ fn run(command: Command) -> Outcome {
     :works(map, works) => {
       railway = with_sheet(map, map_file.read)
       print_findings(with_sheet(works, text => recheck.works(railway, text)))
+    }
+    :assets(map, assets) => {
+      railway = with_sheet(map, map_file.read)
+      print_findings(with_sheet(assets, text => recheck.assets(railway, text)))
     }
   }
 }

@@ -56,6 +56,18 @@ test "a damaged works file gives no report, not even a partial one" with scenari
   })
 }
 
+test "assets flags a position that occurs twice, until its section is named" with scenarios {
+  with_samples(() => {
+    write_file("assets.csv", "asset,position\nSignal,5m 10ch\n")
+    flagged = run_command("assets map.csv assets.csv")
+    expect flagged.exit_code == 1 and flagged.stdout.contains("5m 10ch is ambiguous")
+
+    write_file("assets.csv", "asset,position\nSignal,5m 10ch in Cutting\n")
+    placed = run_command("assets map.csv assets.csv")
+    expect placed.exit_code == 0 and placed.stdout.contains("5m 04ch (8,888 yd), was 5m 10ch")
+  })
+}
+
 test "a map that can't be used stops the run" with scenarios {
   with_samples(() => {
     expect run_command("distance none.csv 1m 2m") == failed(2, `"none.csv": no such file or folder`)

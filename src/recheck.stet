@@ -48,3 +48,21 @@ pub fn works(railway: Railway, text: Str) -> Findings {
 
   findings
 }
+
+// Places each asset in a register, and measures the track to it from the start of the line.
+pub fn assets(railway: Railway, text: Str) -> Findings {
+  origin = railway.start_of(0)
+  title = "Distances are from the start of the line, {position.write(railway, origin)}."
+  var findings = Findings { entries: "{report.entry(title, [])}\n" }
+  for row in sheet.rows(text, ["asset", "position"]) {
+    place = position.read(railway, row.cell("position")) catch refusal {
+      findings.add_refused(label(row, "asset"), [refusal.message])
+      continue
+    }
+
+    heading = "{label(row, "asset")}: {position.write(railway, place)}"
+    findings.add_measured(railway, heading, measurement.measure(railway, origin, place))
+  }
+
+  findings
+}

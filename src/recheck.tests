@@ -1,4 +1,5 @@
-import ./samples { valley }
+import ./railway { Section }
+import ./samples { mileage, valley }
 
 test "each job is recalculated, and a refused one doesn't stop the rest" {
   jobs = """
@@ -36,3 +37,39 @@ test "a job with two bad ends has both reported, and is counted once" {
 }
 
 expect works(valley(), "job,from,to\n").text() == "0 unchanged, 0 changed, 0 refused\n"
+
+test "each asset is placed or flagged" {
+  register = """
+    asset,position
+    Tower,2m 15ch
+    Hut,3m 43ch
+    Signal,1m
+    Crane,1m in Quarry
+    """
+
+  expect assets(valley(), register).text() == """
+    Distances are from the start of the line, 0m 00ch in Riverside.
+
+    Tower (line 2): 2m 15ch in Riverside
+      2m 15ch (3,850 yd), unchanged
+
+    Hut (line 3)
+      REFUSED: 3m 43ch is in the gap between 3m 40ch in Riverside and 3m 46ch in Cutting
+
+    Signal (line 4)
+      REFUSED: 1m is ambiguous: add "in Riverside" or "in Quarry"
+
+    Crane (line 5): 1m 00ch in Quarry
+      5m 04ch (8,888 yd), was 1m 00ch (1,760 yd)
+            -6ch  gap: 3m 40ch in Riverside is 3m 46ch in Cutting (curve eased)
+        +4m 10ch  junction: 4m 10ch in Cutting is 0m 00ch in Quarry
+
+    1 unchanged, 1 changed, 2 refused
+
+    """
+}
+
+test "the line needn't start at milepost zero" {
+  map = Railway(Section { name: "Main", start: mileage(12, 40), end: mileage(20, 0), join: none })
+  expect assets(map, "asset,position\nBridge,13m\n").text().contains("40ch (880 yd), unchanged")
+}
