@@ -1,0 +1,47 @@
+#!/bin/sh
+# Runs the built program, $PROGRAM, on a map of 1,000 sections and on 20,000 jobs and assets.
+set -eu
+
+# Every section is a mile of track. The breaks alternate between a gap of 6 chains and a repeat of
+# 2, so each section starts 86 or 78 chains after the last.
+awk 'function post(chains) { return int(chains / 80) "m " (chains % 80) "ch" }
+BEGIN {
+  print "section,from,to,follows,leaves" > "map.csv"
+  for (i = 0; i < 1000; i++) {
+    start[i] = i ? start[i - 1] + (i % 2 ? 86 : 78) : 0
+    print "S" i "," post(start[i]) "," post(start[i] + 80) "," (i ? "S" (i - 1) : "") "," > "map.csv"
+  }
+
+  print "job,from,to" > "works.csv"
+  print "asset,position" > "assets.csv"
+  for (n = 0; n < 20000; n++) {
+    i = n % 997
+    print "J" n "," post(start[i] + 40) "," post(start[i + 3] + 40) > "works.csv"
+    print "A" n "," post(start[n % 10] + 40) > "assets.csv"
+  }
+  print "Repeated," post(start[2] + 1) > "assets.csv"
+}'
+
+expect_exit() {
+  expected=$1
+  shift
+  code=0
+  "$PROGRAM" "$@" || code=$?
+  if [ "$code" != "$expected" ]; then
+    echo "$*: expected exit code $expected, but got $code" >&2
+    exit 1
+  fi
+}
+
+expect_exit 0 distance map.csv 0m '1025m 02ch' > out
+test "$(sed -n 2p out)" = '  1000m 00ch (1,760,000 yd), was 1025m 02ch (1,804,044 yd)'
+test "$(grep -c ' gap: ' out) $(grep -c ' repeat: ' out)" = '500 499'
+
+expect_exit 0 works map.csv works.csv > out
+test "$(grep -c '^  3m 00ch (5,280 yd), was ' out)" = 20000
+
+expect_exit 1 assets map.csv assets.csv > out
+test "$(tail -n 1 out)" = '2000 unchanged, 18000 changed, 1 refused'
+
+# A report that couldn't be written mustn't look like a success.
+if [ -w /dev/full ]; then expect_exit 3 distance map.csv 0m 1m > /dev/full; fi
