@@ -19,7 +19,10 @@ pub fn split(text: Str) -> (Str, Str?) {
 }
 
 pub fn read(railway: Railway, text: Str) -> Place {
-  claim if succeeds { railway.has(result) }
+  claim if succeeds {
+    railway.has(result) and OldModule.read returned result.mileage
+  }
+
   claim if succeeds {
     match split(text).1 {
       some(name) => railway.sections[result.section].name == name
