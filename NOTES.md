@@ -18,3 +18,18 @@
 5. A distance is the track that you would walk: never negative, the same both ways, and never longer
    than going by way of somewhere else.
 6. A changed distance is explained by the breaks and junctions crossed, with no yard left over.
+
+## Other rules
+- A section includes both of its ends, so both ends of a repeat are ambiguous, and both sides of a
+  gap are on the track.
+- A number is ambiguous if any two spots have it, even on different branches. One end of a job is
+  never used to guess the other's section.
+- A number that's in a gap on one line, but on the track of another, occurs once and is placed there.
+  The report always names the section that was used.
+- Section names must match exactly, capitals included. Column headings may be in any order or case,
+  other columns are ignored, and blank rows are skipped.
+- Only one section may follow another. Any more at that spot are branches.
+- A distance whose gaps and repeats cancel out is reported as unchanged, with no explanation.
+- Chains over 79 and yards over 21 are refused, and not carried. The old module reads up to 999999
+  miles, and no negative mileage.
+- Files are UTF-8. One that isn't valid CSV gives no report at all.
