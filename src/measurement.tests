@@ -1,3 +1,5 @@
+import ./model
+import ./railway { Join, Section }
 import ./samples { SectionPlan, cutting, deviation, mileage, place, quarry, riverside, valley }
 
 // The old figure, each adjustment and the new figure, in chains.
@@ -27,6 +29,28 @@ test "a leg that doubles back is put right twice over" {
   expect account(from, to) == (370, [-330, 60], 100)
   expect measure(valley(), from, to).adjustments[1].reason
     == :doubled_back(Leg { section: quarry, from: 0, to: mileage(0, 30) })
+}
+
+test "a route that covers no track takes off all of the old figure" {
+  expect account(place(riverside, 3, 40), place(cutting, 3, 46)) == (6, [-6], 0)
+  expect account(place(cutting, 5, 20), place(deviation, 5, 0)) == (20, [-20], 0)
+}
+
+test "a gap adds yards if it's crossed backward to reach a branch" {
+  var map = valley()
+  join = Join { kind: :junction, at: place(riverside, 3, 40) }
+  map.add(Section { name: "Wharf", start: mileage(3, 40), end: mileage(4, 0), join })
+  measured = measure(map, place(cutting, 3, 46), place(4, 4, 0))
+  expect measured.adjustments.map(each => each.yards / 22) == [6, 0]
+}
+
+test "every account is what walking the route finds" (plans: List<SectionPlan>, pick: u8) {
+  map = samples.planned(plans)
+  places = samples.every_place(map)
+  from = places[Int(pick) % places.size]
+  for to in places {
+    expect measure(map, from, to) == model.measure(map, from, to)
+  }
 }
 
 test "every account balances, and lists each crossing once" (plans: List<SectionPlan>, pick: u8) {

@@ -32,8 +32,34 @@ pub spec fn are_joined(railway: Railway, a: Place, b: Place) -> Bool {
   later.mileage == section.start and section.join is some(join) and join.at == earlier
 }
 
+// The legs of the track from `a` to `b`, for claims about what a route crosses.
+pub spec fn legs_between(railway: Railway, a: Place, b: Place) -> [Leg] {
+  require railway.has(a) and railway.has(b)
+  decreases a.section + b.section
+
+  claim result.size > 0
+  claim every leg in result { leg.section <= max(a.section, b.section) }
+
+  // It's never in a section twice, so it can't cross a break or a junction and then come back.
+  claim every later in 0..result.size {
+    every earlier in 0..later { result[earlier].section != result[later].section }
+  }
+
+  if a.section > b.section {
+    [Leg { section: a.section, from: a.mileage, to: railway.sections[a.section].start }]
+      + legs_between(railway, railway.joined_at(a.section), b)
+  } else if b.section > a.section {
+    legs_between(railway, a, railway.joined_at(b.section))
+      + [Leg { section: b.section, from: railway.sections[b.section].start, to: b.mileage }]
+  } else {
+    [Leg { section: a.section, from: a.mileage, to: b.mileage }]
+  }
+}
+
 pub fn find(railway: Railway, from: Place, to: Place) -> Route {
   require railway.has(from) and railway.has(to)
+
+  claim result.legs == legs_between(railway, from, to)
 
   // It can be walked: it goes from one place to the other, and changes section only at a join.
   claim result.legs[0].first() == from and result.legs[result.legs.size - 1].last() == to
@@ -52,6 +78,8 @@ pub fn find(railway: Railway, from: Place, to: Place) -> Route {
   var near = from, far = to, inward = List<Leg>(), outward = List<Leg>()
   while near.section != far.section {
     invariant railway.has(near) and railway.has(far)
+    invariant legs_between(railway, from, to)
+      == inward + legs_between(railway, near, far) + outward.reversed()
     invariant if inward.size == 0 {
       near == from
     } else {

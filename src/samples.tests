@@ -73,6 +73,24 @@ pub fn every_place(railway: Railway) -> List<Place> {
   places
 }
 
+// The places that are a yard along the track from this one, or just over a break or a junction.
+fn neighbors(railway: Railway, here: Place) -> List<Place> {
+  var found = List<Place>()
+  for index, section in railway.sections {
+    if index == here.section {
+      if here.mileage > section.start { found.push(Place { ..here, mileage: here.mileage - 1 }) }
+      if here.mileage < section.end { found.push(Place { ..here, mileage: here.mileage + 1 }) }
+    }
+
+    join = section.join else continue
+    start = Place { section: index, mileage: section.start }
+    if here == start { found.push(join.at) }
+    if here == join.at { found.push(start) }
+  }
+
+  found
+}
+
 // A model of distance: walks out from a place a yard at a time, in every direction. It costs
 // nothing to step over a break or a junction.
 pub fn paced_from(railway: Railway, origin: Place) -> Map<Place, Int> {
@@ -80,23 +98,24 @@ pub fn paced_from(railway: Railway, origin: Place) -> Map<Place, Int> {
   while waiting.pop() is some((here, yards)) {
     if paces.has(here) { continue }
     paces[here] = yards
-    for index, section in railway.sections {
-      if index == here.section {
-        if here.mileage > section.start {
-          waiting.push((Place { ..here, mileage: here.mileage - 1 }, yards + 1))
-        }
-
-        if here.mileage < section.end {
-          waiting.push((Place { ..here, mileage: here.mileage + 1 }, yards + 1))
-        }
-      }
-
-      join = section.join else continue
-      start = Place { section: index, mileage: section.start }
-      if here == start { waiting.push((join.at, yards)) }
-      if here == join.at { waiting.push((start, yards)) }
+    for next in neighbors(railway, here) {
+      waiting.push((next, if next.section == here.section { yards + 1 } else { yards }))
     }
   }
 
   paces
+}
+
+// A model of a route: every place on the way, found by trying each walk that never turns back.
+pub fn walk(railway: Railway, from: Place, to: Place) -> List<Place> {
+  var walks: List<List<Place>> = [[from]]
+  while walks.pop() is some(steps) {
+    here = steps[steps.size - 1]
+    if here == to { return steps }
+    for next in neighbors(railway, here) {
+      if not steps.has(next) { walks.push(steps + [next]) }
+    }
+  }
+
+  panic("all of the track is joined up")
 }
