@@ -27,6 +27,18 @@ pub spec fn is_only_spot(railway: Railway, place: Place) -> Bool {
   }
 }
 
+// If a number is at two spots, then no place is the only one that has it.
+proof fn neither_is_only_spot(railway: Railway, one: Place, other: Place, place: Place) {
+  require railway.has(one) and railway.has(other) and railway.has(place)
+  require one.mileage == place.mileage == other.mileage
+  require track.yards(railway, one, other) > 0
+
+  claim not is_only_spot(railway, place)
+
+  track.has_no_short_cut(railway, one, other, place)
+  track.is_symmetric(railway, one, place)
+}
+
 // For a position whose section is named.
 pub fn in_section(railway: Railway, name: Str, mileage: Mileage) -> Place {
   claim succeeds == any section in railway.sections {
@@ -67,11 +79,30 @@ pub fn anywhere(railway: Railway, mileage: Mileage) -> Place {
       }
   }
 
+  claim if fails {
+    every section in 0..railway.sections.size {
+      if covers(railway, section, mileage) { not is_only_spot(railway, Place { section, mileage }) }
+    }
+  }
+
   sections = sections_with(railway, mileage)
   [first, ..] = sections else fail why_missing(railway, mileage)
   place = Place { section: first, mileage }
   for section in sections[1..] {
     if route.distance(railway, place, Place { section, mileage }) > 0 {
+      prove every third in 0..railway.sections.size {
+        if covers(railway, third, mileage) {
+          not is_only_spot(railway, Place { section: third, mileage })
+        }
+      } by {
+        neither_is_only_spot(
+          railway,
+          place,
+          Place { section, mileage },
+          Place { section: third, mileage },
+        )
+      }
+
       fail Unplaced.ambiguous(sections)
     }
   }

@@ -7,28 +7,74 @@ import ./railway { Place, Railway }
 // A sentence that says what's wrong with a position.
 pub data Refusal { message: Text }
 
+// Where the first " in " is.
+spec fn separator_at(text: Str) -> Int? {
+  at = first_split_index(text, " in ", 0)
+  if at < 0 { none } else { at }
+}
+
+pub spec fn number_part(text: Str) -> [u8] { text.bytes[..separator_at(text) else text.size] }
+
+pub spec fn section_part(text: Str) -> [u8]? {
+  at = separator_at(text) else return none
+  text.bytes[at + " in ".size..].trim()
+}
+
+// The old module has been given just this text, and has answered with this mileage.
+pub spec fn was_read_as(number: [u8], mileage: Mileage) -> Bool {
+  any OldModule.read(given) returned answer { given == number and answer == mileage }
+}
+
+pub spec fn was_unreadable(number: [u8]) -> Bool {
+  any OldModule.read(given) failed _ { given == number }
+}
+
+// The place is in the section that the text names. If it names none, no other spot has its number.
+spec fn singles_out(railway: Railway, text: Str, place: Place) -> Bool {
+  railway.has(place) and match section_part(text) {
+    some(name) => railway.sections[place.section].name == name
+    none => locate.is_only_spot(railway, place)
+  }
+}
+
+pub spec fn means(railway: Railway, text: Str, place: Place) -> Bool {
+  was_read_as(number_part(text), place.mileage) and singles_out(railway, text, place)
+}
+
+// The old module can't read its number, or no place that has that number is singled out.
+pub spec fn means_no_place(railway: Railway, text: Str) -> Bool {
+  was_unreadable(number_part(text))
+    or any OldModule.read(given) returned mileage {
+      given == number_part(text) and every section in 0..railway.sections.size {
+        not singles_out(railway, text, Place { section, mileage })
+      }
+    }
+}
+
 pub fn read_mileage(text: Str) -> Mileage {
+  claim if succeeds { was_read_as(text, result) } else { was_unreadable(text) }
+
   OldModule.read(text) catch problem { fail Refusal { message: "\"{text}\" {problem.message}" } }
 }
 
 // The old module knows nothing of sections, so it's given only the first part.
 pub fn split(text: Str) -> (Str, Str?) {
+  claim result.0 == number_part(text)
+  claim match result.1 {
+    some(name) => section_part(text) == name.bytes
+    none => section_part(text) is none
+  }
+
   (number, section) = text.cut_text(" in ")
   name = section else return (number, none)
   (number, name.trim())
 }
 
 pub fn read(railway: Railway, text: Str) -> Place {
-  claim if succeeds {
-    railway.has(result) and OldModule.read returned result.mileage
-  }
+  claim if succeeds { means(railway, text, result) } else { means_no_place(railway, text) }
 
-  claim if succeeds {
-    match split(text).1 {
-      some(name) => railway.sections[result.section].name == name
-      none => locate.is_only_spot(railway, result)
-    }
-  }
+  // The old module is asked once, so nothing is retried or guessed.
+  claim OldModule.read.calls.size == 1
 
   (number, section) = split(text)
   mileage = read_mileage(number)

@@ -1,4 +1,5 @@
 import ./railway { Section }
+import ./old_module { OldModule }
 import ./samples { SectionPlan, cutting, deviation, place, valley }
 
 fn refusal(text: Str) -> Text {
@@ -9,6 +10,21 @@ fn refusal(text: Str) -> Text {
 
 expect read(valley(), "4m 00ch") == place(cutting, 4, 0)
 expect read(valley(), " 5m10ch  in  Deviation ") == place(deviation, 5, 10)
+
+expect split("5m 10ch") == ("5m 10ch", none)
+expect split("5m  in  Halt in the Woods ") == ("5m ", "Halt in the Woods")
+expect split("5m in ") == ("5m", "")
+
+test "a section that's nearly named isn't guessed at" {
+  text = each("4m in", "4m in ", "4min Cutting", "4m IN Cutting", "4m in Cut", "4m Cutting")
+  expect read(valley(), text) fails Refusal { .. }
+}
+
+test "the number is whatever the old module makes of the text before the section" {
+  OldModule.read.answer_next(7040)
+  expect read(valley(), "four miles in Cutting") == place(cutting, 4, 0)
+  expect OldModule.read.calls.map(call => call.args.text) == ["four miles"]
+}
 
 test "a refusal says what's wrong" {
   expect refusal("5m 10ch") == `5m 10ch is ambiguous: add "in Cutting" or "in Deviation"`
