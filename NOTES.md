@@ -27,7 +27,8 @@
 - A number that's in a gap on one line, but on the track of another, occurs once and is placed there.
   The report always names the section that was used.
 - Section names must match exactly, capitals included. Column headings may be in any order or case,
-  other columns are ignored, and blank rows are skipped.
+  other columns are ignored, and blank rows are skipped. A column that's used can't appear twice, and
+  every row that isn't blank needs a cell for each heading.
 - Only one section may follow another. Any more at that spot are branches.
 - A distance whose gaps and repeats cancel out is reported as unchanged, with no explanation.
 - Chains over 79 and yards over 21 are refused, and not carried. The old module reads up to 999999

@@ -10,3 +10,24 @@ expect rows("", ["job"]) fails BadSheet { line: 1, message: `there's no "job" co
 expect rows("job,Job\n", ["job"]) fails BadSheet { line: 1, .. }
 expect rows("job\na\nb,c\n", ["job"]) fails BadSheet { line: 3, .. }
 expect rows("job\n\"a\n", ["job"]) fails BadSheet { line: 2, message: "a quote isn't closed" }
+
+test "a blank row is skipped, however many cells it has and wherever it is" {
+  blank = each("", "  ", ",", ",,,", " ,\t")
+  found = rows("{blank}\njob,from,to\nA,1m,2m\n{blank}\nB,3m,4m\n{blank}", ["job"])
+  expect found.map(row => "{row.line}|{row.cell("job")}") == ["3|A", "5|B"]
+}
+
+test "a heading may be repeated only if its column is ignored" {
+  expect rows("cost,job,Cost,cost\n1,A,2,3\n", ["job"]).map(row => copy row.cell("job")) == ["A"]
+  expect rows("job,note,Note\n", ["job"], ["note"]) fails BadSheet {
+    line: 1,
+    message: "two columns have the same name",
+  }
+}
+
+test "a row that's short or long stops the file, so no cell is read from the wrong column" {
+  expect rows("job,to\nA,1m\n{each("B", "B,2m,", "B, north,2m")}\n", ["job", "to"]) fails BadSheet {
+    line: 3,
+    message: "a row has a different number of cells than the header",
+  }
+}
