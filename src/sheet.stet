@@ -6,6 +6,41 @@ pub data BadSheet { line: Size, message: Text }
 
 pub type Row { pub readonly line: Size, cells: Map<Text, Text> }
 
+spec fn is_filled(cells: [List<u8>]) -> Bool {
+  any cell in cells {
+    any code in utf8_chars(cell) { not is_blank_char(code) }
+  }
+}
+
+// The rows of some CSV that aren't blank, as the csv package defines them.
+spec fn filled_rows(body: [u8]) -> [List<List<u8>>] {
+  csv.table_of(body, ',').filter(cells => is_filled(cells))
+}
+
+// A file's headings, and then its rows.
+spec fn grid(text: Str) -> [List<List<u8>>] { filled_rows(csv.without_bom(text, true)) }
+
+pub spec fn row_count(text: Str) -> Int { max(grid(text).size - 1, 0) }
+
+// What a file says in one row, counting from 0, under a heading. It's empty if there's no such
+// cell.
+pub spec fn cell_at(text: Str, row: Int, column: [u8]) -> [u8] {
+  headings = grid(text).first() else return []
+  cells = grid(text).get(row + 1) else return []
+  cell_under(headings.map(heading => heading.trim().lower_ascii()), cells, column)
+}
+
+spec fn cell_under(headings: [List<u8>], cells: [List<u8>], column: [u8]) -> [u8] {
+  at = headings.find_where(heading => heading == column) else return []
+  cell = cells.get(at) else return []
+  cell.trim()
+}
+
+// Whether this is that row of the file.
+pub spec fn Row.is_at(self, text: Str, row: Int) -> Bool {
+  every column, cell in @cells { cell == cell_at(text, row, column) }
+}
+
 // For a column that `rows` was asked for.
 pub fn Row.cell(self, column: Str) -> Str {
   @cells.get(column) else panic("only the columns that were asked for are read")
@@ -14,6 +49,11 @@ pub fn Row.cell(self, column: Str) -> Str {
 // Headings may be in any order and in either case, and other columns are ignored. If an optional
 // column is missing, its cells are empty. Cells are trimmed, and rows of blank cells are skipped.
 pub fn rows(text: Str, required: [Str], optional: [Str] = []) -> List<Row> {
+  // No row is lost, repeated or moved, and each cell comes from under its own heading.
+  claim if succeeds {
+    result.size == row_count(text) and every at, row in result { row.is_at(text, at) }
+  }
+
   var reader = csv.reader(text, ',')
   headings = if next_filled(edit reader) {
     reader.row.map(heading => heading.trim().lower_ascii())
@@ -30,18 +70,43 @@ pub fn rows(text: Str, required: [Str], optional: [Str] = []) -> List<Row> {
     }
   }
 
+  prove if grid(text).size > 0 {
+    as_bytes(headings) == grid(text)[0].map(heading => heading.trim().lower_ascii())
+  }
+
   var found = List<Row>()
   while next_filled(edit reader) {
+    invariant reader.separator_byte() == ',' and not reader.is_exact()
+    invariant found.size <= row_count(text)
+    invariant filled_rows(reader.remaining()) == grid(text)[min(found.size + 1, grid(text).size)..]
+    invariant every at, row in found { row.is_at(text, at) }
+
     if reader.row.size != headings.size { fail malformed(reader.line, :wrong_cell_count) }
+    prove as_bytes(reader.row) == grid(text)[found.size + 1]
     found.push(Row { line: reader.line, cells: pick_cells(reader.row, headings, columns) })
   }
 
   found
 }
 
+spec fn as_bytes(row: [Text]) -> [List<u8>] { row.map(cell => cell.bytes) }
+
 // Moves to the next row that isn't blank, and returns false if there's none.
 fn next_filled(edit reader: csv.Reader) -> Bool {
+  proved require reader.separator_byte() == ',' and not reader.is_exact()
+
+  claim reader.separator_byte() == ',' and not reader.is_exact()
+  claim if succeeds {
+    filled_rows((old reader).remaining())
+      == if result { [as_bytes(reader.row)] + filled_rows(reader.remaining()) } else { [] }
+  }
+
+  claim if succeeds and not result { filled_rows(reader.remaining()).is_empty() }
+
   while reader.next() catch problem { fail malformed(problem.line, problem.kind) } {
+    invariant reader.separator_byte() == ',' and not reader.is_exact()
+    invariant filled_rows(reader.remaining()) == filled_rows((old reader).remaining())
+
     if not reader.row.all(cell => cell.is_blank()) { return true }
   }
 
@@ -50,6 +115,10 @@ fn next_filled(edit reader: csv.Reader) -> Bool {
 
 fn pick_cells(row: [Text], headings: [Text], columns: [Str]) -> Map<Text, Text> {
   require row.size == headings.size
+
+  claim every column, cell in result {
+    cell == cell_under(as_bytes(headings), as_bytes(row), column)
+  }
 
   var cells = Map<Text, Text>()
   for column in columns {
