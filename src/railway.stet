@@ -19,7 +19,7 @@ pub fn Section.covers(self, mileage: Mileage) -> Bool { @start <= mileage <= @en
 // a tree, with exactly one route between any two places.
 pub type Railway { pub readonly sections: List<Section> }
   claim @sections.size > 0
-  claim every section in @sections { section.start < section.end }
+  claim every section in @sections { section.start < section.end and section.name != "" }
   claim every later in 0..@sections.size {
     every earlier in 0..later { @sections[earlier].name != @sections[later].name }
   }
@@ -27,6 +27,14 @@ pub type Railway { pub readonly sections: List<Section> }
     match section.join {
       none => index == 0
       some(join) => join.at.section < index and @sections[join.at.section].covers(join.at.mileage)
+    }
+  }
+  // A break is at the end of a section, and only one section carries on from it.
+  claim every index, section in @sections {
+    if section.join is some(join) and join.kind is :numbering_break {
+      @sections.get(join.at.section) is some(before)
+        and join.at.mileage == before.end
+        and every other in 0..index { @sections[other].join != join }
     }
   }
 
@@ -47,12 +55,29 @@ fn Section.check(self) {
 }
 
 pub fn Railway.new(take first: Section) -> Railway {
+  claim succeeds == (first.name != "" and first.start < first.end and first.join is none)
+  claim if succeeds { result.sections == [first] }
+
   first.check()
   if first.join is not none { fail BadSection.first_is_joined }
   Railway { sections: [first] }
 }
 
+spec fn Railway.has_room_for(self, section: Section) -> Bool {
+  join = section.join else return false
+  before = @sections.get(join.at.section) else return false
+  section.name != ""
+    and section.start < section.end
+    and (every other in @sections { other.name != section.name })
+    and match join.kind {
+      :junction => before.start <= join.at.mileage <= before.end
+      :numbering_break => join.at.mileage == before.end
+        and every other in @sections { other.join != join }
+    }
+}
+
 pub fn Railway.add(edit self, take section: Section) {
+  claim succeeds == (old self).has_room_for(old section)
   claim @sections == if succeeds { old @sections + [old section] } else { old @sections }
 
   section.check()
@@ -72,6 +97,11 @@ pub fn Railway.find_section(self, name: Str) -> Size? {
 }
 
 pub fn Railway.has(self, place: Place) -> Bool {
+  // Most claims use this, so it has one of its own: a section has both ends, and nothing past them.
+  claim result
+    == (@sections.get(place.section) is some(section)
+      and section.start <= place.mileage <= section.end)
+
   place.section < @sections.size and @sections[place.section].covers(place.mileage)
 }
 
