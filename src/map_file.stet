@@ -3,7 +3,42 @@ import ./position { Refusal }
 import ./railway { BadSection, Join, Place, Railway, Section }
 import ./sheet { BadSheet, Row }
 
+// Whether a join is what a row's `follows` and `leaves` cells say.
+spec fn is_written_as(join: Join?, sections: [Section], follows: [u8], leaves: [u8]) -> Bool {
+  match join {
+    none => follows == "" and leaves == ""
+    some(Join { kind, at }) => sections.get(at.section) is some(earlier) and match kind {
+      :numbering_break => leaves == "" and follows == earlier.name and at.mileage == earlier.end
+      :junction => follows == ""
+        and position.section_part(leaves) == earlier.name.bytes
+        and position.was_read_as(position.number_part(leaves), at.mileage)
+    }
+  }
+}
+
+spec fn is_described(text: Str, sections: [Section], row: Int) -> Bool {
+  sections.get(row) is some(section)
+    and section.name == sheet.cell_at(text, row, "section")
+    and position.was_read_as(sheet.cell_at(text, row, "from"), section.start)
+    and position.was_read_as(sheet.cell_at(text, row, "to"), section.end)
+    and section.note == sheet.cell_at(text, row, "note")
+    and is_written_as(
+      section.join,
+      sections,
+      sheet.cell_at(text, row, "follows"),
+      sheet.cell_at(text, row, "leaves"),
+    )
+}
+
+// The railway has a section for each row of the file, which is just what that row says.
+pub spec fn describes(text: Str, railway: Railway) -> Bool {
+  railway.sections.size == sheet.row_count(text)
+    and every row in 0..railway.sections.size { is_described(text, railway.sections, row) }
+}
+
 pub fn read(text: Str) -> Railway {
+  claim if succeeds { describes(text, result) }
+
   rows = sheet.rows(text, ["section", "from", "to", "follows", "leaves"], optional: ["note"])
   [first, ..] = rows else fail BadSheet { line: 1, message: "the map has no sections" }
 
@@ -11,7 +46,10 @@ pub fn read(text: Str) -> Railway {
   {
     if first.cell("follows") != "" or first.cell("leaves") != "" { fail BadSection.first_is_joined }
     var railway = Railway(read_section(first, none))
-    for row in rows[1..] {
+    for done, row in rows[1..] {
+      invariant railway.sections.size == done + 1
+      invariant every at in 0..=done { is_described(text, railway.sections, at) }
+
       line = row.line
       railway.add(read_section(row, read_join(railway, row)))
     }

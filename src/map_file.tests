@@ -1,4 +1,5 @@
-import ./samples
+import ./exports { Style }
+import ./samples { Scale, SectionPlan }
 
 const valley_map: Str = embed "../sample/map.csv"
 const headings = "section,from,to,follows,leaves\n"
@@ -9,6 +10,15 @@ fn fault(rows: Str) -> Text {
 }
 
 expect read(valley_map) == samples.valley()
+
+test "every map reads back, however it's written" (
+  plans: List<SectionPlan>,
+  scale: Scale,
+  style: Style,
+) {
+  map = samples.stretched(samples.planned(plans), scale.times)
+  expect read(style.map(map)) == map
+}
 
 test "a map starts with a section that's joined to nothing" {
   expect fault("A,0m,1m,,\n") == "accepted"

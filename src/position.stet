@@ -8,16 +8,16 @@ import ./railway { Place, Railway }
 pub data Refusal { message: Text }
 
 // Where the first " in " is.
-spec fn separator_at(text: Str) -> Int? {
+spec fn separator_at(text: [u8]) -> Int? {
   at = first_split_index(text, " in ", 0)
   if at < 0 { none } else { at }
 }
 
-pub spec fn number_part(text: Str) -> [u8] { text.bytes[..separator_at(text) else text.size] }
+pub spec fn number_part(text: [u8]) -> [u8] { text[..separator_at(text) else text.size] }
 
-pub spec fn section_part(text: Str) -> [u8]? {
+pub spec fn section_part(text: [u8]) -> [u8]? {
   at = separator_at(text) else return none
-  text.bytes[at + " in ".size..].trim()
+  text[at + " in ".size..].trim()
 }
 
 // The old module has been given just this text, and has answered with this mileage.
@@ -30,19 +30,19 @@ pub spec fn was_unreadable(number: [u8]) -> Bool {
 }
 
 // The place is in the section that the text names. If it names none, no other spot has its number.
-spec fn singles_out(railway: Railway, text: Str, place: Place) -> Bool {
+spec fn singles_out(railway: Railway, text: [u8], place: Place) -> Bool {
   railway.has(place) and match section_part(text) {
     some(name) => railway.sections[place.section].name == name
     none => locate.is_only_spot(railway, place)
   }
 }
 
-pub spec fn means(railway: Railway, text: Str, place: Place) -> Bool {
+pub spec fn means(railway: Railway, text: [u8], place: Place) -> Bool {
   was_read_as(number_part(text), place.mileage) and singles_out(railway, text, place)
 }
 
 // The old module can't read its number, or no place that has that number is singled out.
-pub spec fn means_no_place(railway: Railway, text: Str) -> Bool {
+pub spec fn means_no_place(railway: Railway, text: [u8]) -> Bool {
   was_unreadable(number_part(text))
     or any OldModule.read(given) returned mileage {
       given == number_part(text) and every section in 0..railway.sections.size {

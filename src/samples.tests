@@ -45,8 +45,11 @@ pub fn valley() -> Railway {
 type Small = Int where 0 <= it <= 7
 pub data SectionPlan { start: Small, extra_yards: Small, parent: Small, branch_at: Small? }
 
+// Names that are easy to confuse, or awkward in a position or a CSV file.
+const names: List<Text> = ["Main", "main", "Main line", "Halt in Main", "Cwm, \"Tŷ\"", "in", "1m"]
+
 pub fn planned(plans: [SectionPlan]) -> Railway {
-  var railway = Railway(Section { name: "S0", start: 2, end: 6, join: none })
+  var railway = Railway(Section { name: names[0], start: 2, end: 6, join: none })
   for plan in plans.first_items(6) {
     index = plan.parent % railway.sections.size
     parent = railway.sections[index]
@@ -54,14 +57,40 @@ pub fn planned(plans: [SectionPlan]) -> Railway {
     as_break = Join { kind: :numbering_break, at }
     is_break = plan.branch_at is none and not railway.sections.any(other => other.join == as_break)
     railway.add(Section {
-      name: "S{railway.sections.size}",
+      name: names[railway.sections.size],
       start: plan.start,
       end: plan.start + 1 + plan.extra_yards,
       join: if is_break { as_break } else { Join { kind: :junction, at } },
+      note: if plan.start % 2 == 0 { "" } else { "rebuilt, 196{plan.start}" },
     })
   }
 
   railway
+}
+
+// How far to stretch a planned railway, so that its figures run to chains and miles.
+pub table Scale | times: Int {
+  yard          | 1
+  half_chain    | 11
+  half_mile     | 880
+  odd           | 1777
+  vast          | 100_000_007
+}
+
+pub fn stretched(railway: Railway, times: Int) -> Railway {
+  sections = railway.sections.map(section => Section {
+    ..section,
+    start: section.start * times,
+    end: section.end * times,
+    join: section.join.map(join => Join {
+      ..join,
+      at: Place { ..join.at, mileage: join.at.mileage * times },
+    }),
+  })
+
+  var longer = Railway(sections[0])
+  for section in sections[1..] { longer.add(section) }
+  longer
 }
 
 pub fn every_place(railway: Railway) -> List<Place> {

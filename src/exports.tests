@@ -1,0 +1,68 @@
+// Writes CSV files for the tests, in the various ways that a spreadsheet or a person might.
+import ./railway { Railway }
+
+type Turn = Int where 0 <= it <= 7
+
+// None of this should change what a file means.
+pub data Style {
+  columns_rotated: Turn,
+  has_capitals: Bool,
+  has_padding: Bool,
+  has_blank_rows: Bool,
+  is_from_windows: Bool,
+}
+
+// The line that a row is written on, counting the rows below the headings from 0.
+pub fn Style.line_of(self, row: Int) -> Int {
+  if @has_blank_rows { 2 * row + 3 } else { row + 2 }
+}
+
+fn Style.line(self, cells: [Text]) -> Text {
+  turn = @columns_rotated % cells.size
+  written = (cells[turn..] + cells[..turn]).map(cell => {
+    padded: Text = if @has_padding { " {cell}\t" } else { cell }
+    if cell.has(',') or cell.has('"') { "\"{padded.replace("\"", "\"\"")}\"" } else { padded }
+  })
+
+  ending = if @is_from_windows { "\r\n" } else { "\n" }
+  "{written.join(",")}{ending}{if @has_blank_rows { ", {ending}" } else { "" }}"
+}
+
+// Adds a column of mileages that should be ignored.
+pub fn Style.sheet(self, headings: [Text], rows: [List<Text>]) -> Text {
+  names = headings.map(heading => if @has_capitals { heading.upper_ascii() } else { heading })
+  var text = if @is_from_windows { "\u{feff}" } else { "" }
+  text.add(@line(names + ["from (old)"]))
+  for row in rows { text.add(@line(row + ["1m"])) }
+  text
+}
+
+pub fn Style.number(self, mileage: Int) -> Text {
+  (miles, chains, yards) = (mileage / 1760, mileage / 22 % 80, mileage % 22)
+  if @has_capitals { "{miles}M{chains}CH{yards}YD" } else { "{miles}m {chains}ch {yards}yd" }
+}
+
+pub fn Style.map(self, railway: Railway) -> Text {
+  rows = railway.sections.map(section => {
+    var follows = "", leaves = ""
+    if section.join is some(join) {
+      earlier = railway.sections[join.at.section].name
+      match join.kind {
+        :numbering_break => follows = earlier
+        :junction => leaves = "{@number(join.at.mileage)} in {earlier}"
+      }
+    }
+
+    row: List<Text> = [
+      section.name,
+      @number(section.start),
+      @number(section.end),
+      follows,
+      leaves,
+      section.note,
+    ]
+    row
+  })
+
+  @sheet(["section", "from", "to", "follows", "leaves", "note"], rows)
+}
