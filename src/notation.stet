@@ -26,12 +26,35 @@ fn Parts.odd_yards(self) -> Text {
 
 fn Parts.in_full(self) -> Text { "{@miles}m {@chains.zero_pad(2)}ch{@odd_yards()}" }
 
+spec fn odd_yards_text(yards: Int) -> [u8] {
+  if yards % 22 == 0 { [] } else { " ".bytes + signed_decimal(yards % 22) + "yd" }
+}
+
+pub spec fn position_text(yards: Int) -> [u8] {
+  signed_decimal(yards / 1760)
+    + "m "
+    + zero_padded(yards % 1760 / 22, 2)
+    + "ch"
+    + odd_yards_text(yards)
+}
+
+pub spec fn length_text(yards: Int) -> [u8] {
+  if yards >= 1760 { return position_text(yards) }
+  signed_decimal(yards / 22) + "ch" + odd_yards_text(yards)
+}
+
 // As on a milepost: 0m 04ch.
-pub fn position(mileage: Mileage) -> Text { split(mileage).in_full() }
+pub fn position(mileage: Mileage) -> Text {
+  claim result == position_text(mileage)
+
+  split(mileage).in_full()
+}
 
 // Like a position, but with no miles if it's under one: 4ch.
 pub fn length(yards: Int) -> Text {
   require yards >= 0
+
+  claim result == length_text(yards)
 
   parts = split(yards)
   if parts.miles > 0 { parts.in_full() } else { "{parts.chains}ch{parts.odd_yards()}" }

@@ -88,8 +88,15 @@ pub fn read(railway: Railway, text: Str) -> Place {
   }
 }
 
+pub spec fn place_text(railway: Railway, place: Place) -> [u8] {
+  section = railway.sections.get(place.section) else return []
+  notation.position_text(place.mileage) + " in " + section.name
+}
+
 // Always names the section, so that it reads back as the same place.
 pub fn write(railway: Railway, place: Place) -> Text {
+  claim result == place_text(railway, place)
+
   "{notation.position(place.mileage)} in {railway.sections[place.section].name}"
 }
 

@@ -5,12 +5,50 @@ import ./notation
 import ./position
 import ./railway { Place, Railway }
 
+pub spec fn span_text(railway: Railway, from: Place, to: Place) -> [u8] {
+  position.place_text(railway, from) + " to " + position.place_text(railway, to)
+}
+
+spec fn length_text(yards: Int) -> [u8] {
+  notation.length_text(yards) + " (" + decimal_with_commas(yards) + " yd)"
+}
+
+spec fn signed_text(yards: Int) -> [u8] {
+  if yards < 0 {
+    "-".bytes + notation.length_text(-yards)
+  } else {
+    "+".bytes + notation.length_text(yards)
+  }
+}
+
+// Whether the text is an entry with this heading, and the figures for these two places.
+pub spec fn shows(text: Str, heading: [u8], railway: Railway, from: Place, to: Place) -> Bool {
+  any title: Text {
+    title == heading and any measured: Measurement {
+      measured.is_between(railway, from, to)
+        and figures(railway, measured) returns _
+        and entry(title, figures(railway, measured)) returns _
+        and entry(title, figures(railway, measured)) == text
+    }
+  }
+}
+
 pub fn distance(railway: Railway, from: Place, to: Place) -> Text {
+  claim shows(result, span_text(railway, from, to), railway, from, to)
+
   entry(span(railway, from, to), figures(railway, measurement.measure(railway, from, to)))
+}
+
+spec fn is_printable(text: Str) -> Bool {
+  not text.chars.remaining().any(c => c.is_unsafe_to_print())
 }
 
 // A heading, with details below it. Names come from files, so they may hold control characters.
 pub fn entry(heading: Str, details: [Text]) -> Text {
+  claim if is_printable(heading) and details.all(detail => is_printable(detail)) {
+    result == heading.bytes + "\n" + details.flat_map(detail => "  ".bytes + detail + "\n")
+  }
+
   var text = "{printf.replace_control_chars(heading)}\n"
   for detail in details { text.add("  {printf.replace_control_chars(detail)}\n") }
   text
@@ -22,6 +60,22 @@ pub fn span(railway: Railway, from: Place, to: Place) -> Text {
 
 // The new figure, and if it has changed, the old one and a line for each adjustment.
 pub fn figures(railway: Railway, measured: Measurement) -> List<Text> {
+  claim if measured.yards == measured.old_yards {
+    result.size == 1 and result[0] == length_text(measured.yards) + ", unchanged"
+  } else {
+    result.size == 1 + measured.adjustments.size
+      and result[0] == length_text(measured.yards) + ", was " + length_text(measured.old_yards)
+  }
+
+  // Each line after the first has one adjustment's amount, lined up, and then its reason.
+  claim every at in 1..result.size {
+    adjustment = measured.adjustments[at - 1]
+    words = reason(railway, adjustment)
+    any width: Int {
+      result[at] == "  ".bytes + signed_text(adjustment.yards).pad_start(width, ' ') + "  " + words
+    }
+  }
+
   if not measured.is_changed() { return ["{length(measured.yards)}, unchanged"] }
 
   var lines: List<Text> = ["{length(measured.yards)}, was {length(measured.old_yards)}"]
