@@ -1,5 +1,8 @@
 // These tests run the real main, and the real C module, on a simulated machine.
 import server/scenarios { CommandResult, run_command, write_file }
+import ./exports { Style }
+import ./model { Line, Reading, Record, Written }
+import ./samples { Scale, SectionPlan }
 
 const valley_map: [u8] = embed "../sample/map.csv"
 
@@ -80,5 +83,70 @@ test "a map that can't be used stops the run" with scenarios {
 test "a wrong command line exits with 2" with scenarios {
   with_samples(() => {
     expect run_command(each("", "distance map.csv 1m", "measure")).exit_code == 2
+  })
+}
+
+data Drawn { plans: List<SectionPlan>, scale: Scale, style: Style }
+
+fn with_drawn_map(drawn: Drawn, scene: fn(Line)) {
+  line = Line { map: samples.planned(drawn.plans), times: drawn.scale.times, style: drawn.style }
+  scenarios.run(main, autostart: false, () => {
+    write_file("map.csv", line.style.map(samples.stretched(line.map, line.times)))
+    scene(line)
+  })
+}
+
+test "distance says what the model does" (drawn: Drawn, pairs: [(Written, Written); 4])
+    with scenarios {
+  with_drawn_map(
+    drawn,
+    line => for (first, second) in pairs {
+      (from, to) = (line.read(first), line.read(second))
+      ran = run_command("distance map.csv '{from.text}' '{to.text}'")
+      if (from.place, to.place) is (some(start), some(end)) {
+        stdout = "{line.place(start)} to {line.place(end)}\n{line.figures(start, end)}"
+        expect ran == CommandResult { stdout }
+      } else {
+        expect ran == failed(1, from.refusal else to.refusal else "")
+      }
+    },
+  )
+}
+
+test "works says what the model does" (drawn: Drawn, jobs: List<(Written, Written)>)
+    with scenarios {
+  with_drawn_map(drawn, line => {
+    var records = List<Record>(), rows = List<List<Text>>()
+    for at, (from, to) in jobs {
+      // Names are reused, since nothing says that they can't be.
+      job = Record { name: "Job {at % 3}", from: line.read(from), to: line.read(to) }
+      rows.push([job.name, job.from.text, job.to.text])
+      records.push(job)
+    }
+
+    write_file("works.csv", line.style.sheet(["job", "from", "to"], rows))
+    (stdout, has_refusal) = line.report(records, shows_from: true)
+    expect run_command("works map.csv works.csv")
+      == CommandResult { stdout, exit_code: if has_refusal { 1 } else { 0 } }
+  })
+}
+
+test "assets says what the model does" (drawn: Drawn, assets: List<Written>) with scenarios {
+  with_drawn_map(drawn, line => {
+    origin = samples.every_place(line.map)[0]
+    from = Reading { text: "", place: origin }
+    var records = List<Record>(), rows = List<List<Text>>()
+    for at, written in assets {
+      asset = Record { name: "Asset {at % 3}", from, to: line.read(written) }
+      rows.push([asset.name, asset.to.text])
+      records.push(asset)
+    }
+
+    write_file("assets.csv", line.style.sheet(["asset", "position"], rows))
+    (entries, has_refusal) = line.report(records, shows_from: false)
+    expect run_command("assets map.csv assets.csv") == CommandResult {
+      stdout: "Distances are from the start of the line, {line.place(origin)}.\n\n{entries}",
+      exit_code: if has_refusal { 1 } else { 0 },
+    }
   })
 }

@@ -1,6 +1,7 @@
 // What the program should say, worked out slowly from a walk along the track. It calls none of the
 // code that it's compared with.
-import ./measurement { Adjustment, Measurement }
+import ./exports { Style }
+import ./measurement { Adjustment, Measurement, Reason }
 import ./railway { Place, Railway }
 import ./route { Leg }
 import ./samples
@@ -38,4 +39,147 @@ pub fn measure(railway: Railway, from: Place, to: Place) -> Measurement {
   }
 
   Measurement { yards: yards_up + yards_down, old_yards: subtracted.abs(), adjustments }
+}
+
+// A planned railway, which the program is given with every number multiplied by `times`. The model
+// walks the small one, and multiplies the figures as it writes them.
+pub data Line { map: Railway, times: Int, style: Style }
+
+type Number = Int where 0 <= it <= 16
+
+// A position in a record. A `pick` is wrapped around to choose a place or a section.
+pub type Written =
+  | on_track(pick: u8)
+  | bare(Number)
+  | in_section(Number, pick: u8)
+  | in_unknown_section(Number)
+  | garbled
+
+// A position's text, with the place that it means or the reason that it's refused.
+pub data Reading { text: Text, place: Place? = none, refusal: Text? = none }
+
+pub fn Line.read(self, written: Written) -> Reading {
+  places = samples.every_place(@map)
+  match written {
+    :on_track(pick) => {
+      place = places[Int(pick) % places.size]
+      @read_named(place.mileage, place.section)
+    }
+    :bare(number) => @read_bare(number, places.filter(place => place.mileage == number))
+    :in_section(number, pick) => @read_named(number, Int(pick) % @map.sections.size)
+    :in_unknown_section(number) =>
+      refused("{@style.number(number * @times)} in MAIN", "names a section that isn't on the map")
+    :garbled => Reading { text: "1m 80ch", refusal: `"1m 80ch" has more than 79 chains` }
+  }
+}
+
+fn refused(text: Str, why: Str) -> Reading { Reading { text, refusal: "{text} {why}" } }
+
+fn Line.read_named(self, number: Int, index: Int) -> Reading {
+  section = @map.sections[index]
+  text = "{@style.number(number * @times)} in {section.name}"
+  place = Place { section: index, mileage: number }
+  if samples.every_place(@map).has(place) { return Reading { text, place } }
+  extent = "{@milepost(section.start)} to {@milepost(section.end)}"
+  refused(text, "is outside that section, which runs from {extent}")
+}
+
+fn Line.read_bare(self, number: Int, spots: [Place]) -> Reading {
+  text = @style.number(number * @times)
+  if spots is [place, ..] {
+    if spots.all(spot => measure(@map, place, spot).yards == 0) { return Reading { text, place } }
+    choices = spots.map(spot => "\"in {@map.sections[spot.section].name}\"")
+    return refused(text, "is ambiguous: add {choices.join(" or ")}")
+  }
+
+  for index, section in @map.sections {
+    join = section.join else continue
+    if join.kind is :numbering_break and join.at.mileage < number < section.start {
+      after = Place { section: index, mileage: section.start }
+      return refused(text, "is in the gap between {@place(join.at)} and {@place(after)}")
+    }
+  }
+
+  refused(text, "isn't in any section of the map")
+}
+
+fn Line.amount(self, small_yards: Int, shows_zero_miles: Bool = false) -> Text {
+  yards = small_yards * @times
+  (miles, chains) = (yards / 22 / 80, yards / 22 % 80)
+  odd = if yards % 22 == 0 { "" } else { " {yards % 22}yd" }
+  if miles == 0 and not shows_zero_miles { return "{chains}ch{odd}" }
+  "{miles}m {chains / 10}{chains % 10}ch{odd}"
+}
+
+fn Line.milepost(self, number: Int) -> Text { @amount(number, shows_zero_miles: true) }
+
+fn Line.length(self, yards: Int) -> Text {
+  "{@amount(yards)} ({(yards * @times).with_commas()} yd)"
+}
+
+pub fn Line.place(self, place: Place) -> Text {
+  "{@milepost(place.mileage)} in {@map.sections[place.section].name}"
+}
+
+fn Line.reason(self, reason: Reason) -> Text {
+  match reason {
+    :crossing(from, to) => {
+      (inner, outer) = if from.section < to.section { (from, to) } else { (to, from) }
+      section = @map.sections[outer.section]
+      kind = match (section.join?.kind, (outer.mileage - inner.mileage).sign()) {
+        (some(:junction), _) => "junction"
+        (_, 1) => "gap"
+        (_, 0) => "new section"
+        else => "repeat"
+      }
+
+      note = if section.note == "" { "" } else { " ({section.note})" }
+      "{kind}: {@place(from)} is {@place(to)}{note}"
+    }
+    :doubled_back(leg) => {
+      end = @place(Place { section: leg.section, mileage: leg.to })
+      "doubling back: {@milepost(leg.from)} to {end} was taken off instead of added"
+    }
+    :ends_reversed =>
+      "the ends are numbered in reverse, so the old figure should have been negative"
+  }
+}
+
+// The lines below an entry's heading.
+pub fn Line.figures(self, from: Place, to: Place) -> Text {
+  Measurement { yards, old_yards, adjustments } = measure(@map, from, to)
+  if yards == old_yards { return "  {@length(yards)}, unchanged\n" }
+
+  amounts =
+    adjustments.map(each => "{if each.yards < 0 { "-" } else { "+" }}{@amount(each.yards.abs())}")
+  width = amounts.map(amount => amount.size).max() else 0
+  var text = "  {@length(yards)}, was {@length(old_yards)}\n"
+  for at, each in adjustments {
+    text.add("    {amounts[at].pad_start(width)}  {@reason(each.reason)}\n")
+  }
+
+  text
+}
+
+// A row of a works file or an asset register. An asset's `from` is the start of the line.
+pub data Record { name: Text, from: Reading, to: Reading }
+
+// The entries and the counts of a report, and whether it has a refusal.
+pub fn Line.report(self, records: [Record], shows_from: Bool) -> (Text, Bool) {
+  var text = "", unchanged = 0, changed = 0, refusals = 0
+  for row, record in records {
+    text.add("{record.name} (line {@style.line_of(row)})")
+    if (record.from.place, record.to.place) is (some(from), some(to)) {
+      start = if shows_from { "{@place(from)} to " } else { "" }
+      text.add(": {start}{@place(to)}\n{@figures(from, to)}\n")
+      yards = measure(@map, from, to).yards
+      if yards == (to.mileage - from.mileage).abs() { unchanged += 1 } else { changed += 1 }
+    } else {
+      reasons = [record.from, record.to].filter_map(end => end.refusal)
+      text.add("\n{reasons.map(reason => "  REFUSED: {reason}\n").join("")}\n")
+      refusals += 1
+    }
+  }
+
+  ("{text}{unchanged} unchanged, {changed} changed, {refusals} refused\n", refusals > 0)
 }
