@@ -1,68 +1,114 @@
 // Goes through the railway's records, and reports on each. A row that's refused doesn't stop the
 // rest.
-import ./measurement { Measurement }
+part recheck_spec
+
+import ./measurement
 import ./position
 import ./railway { Place, Railway }
 import ./report
-import ./sheet { Row }
+import ./sheet
+import ./track
 
-pub type Findings { entries: Text = "", unchanged: Int = 0, changed: Int = 0, refused: Int = 0 }
+pub type Verdict = unchanged | changed | refused
 
-pub fn Findings.has_refusals(self) -> Bool { @refused > 0 }
+// What the report says about one row.
+data Entry { verdict: Verdict, text: Text }
+
+pub type Findings { title: Text = "", entries: List<Entry> }
+
+pub fn Findings.has_refusals(self) -> Bool {
+  claim result == (@total(:refused) > 0)
+
+  @entries.any(entry => entry.verdict is :refused)
+}
 
 pub fn Findings.text(self) -> Text {
-  "{@entries}{@unchanged} unchanged, {@changed} changed, {@refused} refused\n"
+  claim result == @report_text()
+
+  var text = copy @title
+  for at, entry in @entries {
+    invariant text == @title.bytes + @entries[..at].flat_map(done => done.text.bytes + "\n")
+
+    text.add("{entry.text}\n")
+  }
+
+  text.add("{@count(:unchanged)} unchanged, {@count(:changed)} changed, ")
+  text.add("{@count(:refused)} refused\n")
+  text
 }
 
-fn Findings.add_measured(edit self, railway: Railway, heading: Str, measured: Measurement) {
-  if measured.is_changed() { @changed += 1 } else { @unchanged += 1 }
-  @entries.add("{report.entry(heading, report.figures(railway, measured))}\n")
+fn Findings.count(self, verdict: Verdict) -> Int {
+  @entries.count(entry => entry.verdict == verdict)
 }
 
-fn Findings.add_refused(edit self, heading: Str, reasons: [Text]) {
-  @refused += 1
-  @entries.add("{report.entry(heading, reasons.map(reason => "REFUSED: {reason}"))}\n")
+fn measured(heading: Str, railway: Railway, from: Place, to: Place) -> Entry {
+  claim result.measures(heading, railway, from, to)
+
+  found = measurement.measure(railway, from, to)
+  Entry {
+    verdict: if found.is_changed() { :changed } else { :unchanged },
+    text: report.entry(heading, report.figures(railway, found)),
+  }
 }
 
-fn label(row: Row, column: Str) -> Text { "{row.cell(column)} (line {row.line})" }
+fn refused(label: Str, reasons: [Text]) -> Entry {
+  proved require reasons.size > 0
+
+  claim result.refuses(label)
+
+  Entry { verdict: :refused, text: report.entry(label, reasons.map(reason => "REFUSED: {reason}")) }
+}
+
+fn check_job(railway: Railway, label: Str, start: Str, end: Str) -> Entry {
+  claim result.is_for_job(railway, label, start, end)
+
+  // Both ends are tried, so that one run shows everything that needs mending.
+  var ends = List<Place>(), reasons = List<Text>()
+  ends.push(position.read(railway, start)) catch refusal { reasons.push(refusal.message) }
+  ends.push(position.read(railway, end)) catch refusal { reasons.push(refusal.message) }
+  [from, to] = ends else return refused(label, reasons)
+  measured("{label}: {report.span(railway, from, to)}", railway, from, to)
+}
+
+fn check_asset(railway: Railway, label: Str, written: Str) -> Entry {
+  claim result.is_for_asset(railway, label, written)
+
+  place = position.read(railway, written) catch refusal { return refused(label, [refusal.message]) }
+  measured("{label}: {position.write(railway, place)}", railway, railway.start_of(0), place)
+}
+
+fn label(row: sheet.Row, column: Str) -> Text { "{row.cell(column)} (line {row.line})" }
 
 // Recalculates the length of each job in a sheet of maintenance work.
 pub fn works(railway: Railway, text: Str) -> Findings {
-  var findings = Findings {}
-  for row in sheet.rows(text, ["job", "from", "to"]) {
-    // Both ends are tried, so that one run shows everything that needs mending.
-    var ends = List<Place>(), reasons = List<Text>()
-    for column in ["from", "to"] {
-      ends.push(position.read(railway, row.cell(column))) catch refusal {
-        reasons.push(refusal.message)
-      }
-    }
+  claim if succeeds { result.are_for_works(railway, text) }
 
-    if ends is [from, to] {
-      heading = "{label(row, "job")}: {report.span(railway, from, to)}"
-      findings.add_measured(railway, heading, measurement.measure(railway, from, to))
-    } else {
-      findings.add_refused(label(row, "job"), reasons)
-    }
+  rows = sheet.rows(text, ["job", "from", "to"])
+  var entries = List<Entry>()
+  for done, row in take rows {
+    invariant entries.size == done
+    invariant every at, entry in entries { entry.is_for_works_row(railway, text, at) }
+
+    entries.push(check_job(railway, label(row, "job"), row.cell("from"), row.cell("to")))
   }
 
-  findings
+  Findings { entries }
 }
 
 // Places each asset in a register, and measures the track to it from the start of the line.
 pub fn assets(railway: Railway, text: Str) -> Findings {
-  origin = railway.start_of(0)
-  title = "Distances are from the start of the line, {position.write(railway, origin)}."
-  var findings = Findings { entries: "{report.entry(title, [])}\n" }
-  for row in sheet.rows(text, ["asset", "position"]) {
-    place = position.read(railway, row.cell("position")) catch refusal {
-      findings.add_refused(label(row, "asset"), [refusal.message])
-      continue
-    }
+  claim if succeeds { result.are_for_assets(railway, text) }
 
-    heading = "{label(row, "asset")}: {position.write(railway, place)}"
-    findings.add_measured(railway, heading, measurement.measure(railway, origin, place))
+  rows = sheet.rows(text, ["asset", "position"])
+  var entries = List<Entry>()
+  for done, row in take rows {
+    invariant entries.size == done
+    invariant every at, entry in entries { entry.is_for_assets_row(railway, text, at) }
+
+    entries.push(check_asset(railway, label(row, "asset"), row.cell("position")))
   }
 
-  findings
+  origin = position.write(railway, railway.start_of(0))
+  title = report.entry("Distances are from the start of the line, {origin}.", [])
+  Findings { title: "{title}\n", entries }
 }
