@@ -1,12 +1,14 @@
 // chainage distance MAP FROM TO
 // chainage works MAP WORKS
 // chainage assets MAP ASSETS
+part main_spec
+
 import cli
 import io
 import system
 import ./map_file
 import ./position
-import ./railway { Railway }
+import ./railway { Place, Railway }
 import ./recheck { Findings }
 import ./report
 import ./sheet
@@ -37,13 +39,61 @@ fn with_sheet<T: Owned>(file: cli.File, use: fn(Str) -> T fails sheet.BadSheet) 
   }
 }
 
+fn read_map(file: cli.File) -> Railway {
+  claim if succeeds {
+    any io.read_text(path, _) returned text {
+      path == file.path() and map_file.describes(text, result)
+    }
+  }
+
+  claim if fails Failure(failure) { failure.outcome is :bad_file }
+
+  with_sheet(file, map_file.read)
+}
+
+fn recheck_works(railway: Railway, file: cli.File) -> Findings {
+  claim if succeeds {
+    any io.read_text(path, _) returned text {
+      path == file.path() and result.are_for_works(railway, text)
+    }
+  }
+
+  claim if fails Failure(failure) { failure.outcome is :bad_file }
+
+  with_sheet(file, text => recheck.works(railway, text))
+}
+
+fn recheck_assets(railway: Railway, file: cli.File) -> Findings {
+  claim if succeeds {
+    any io.read_text(path, _) returned text {
+      path == file.path() and result.are_for_assets(railway, text)
+    }
+  }
+
+  claim if fails Failure(failure) { failure.outcome is :bad_file }
+
+  with_sheet(file, text => recheck.assets(railway, text))
+}
+
 fn print(text: Str) {
+  claim if succeeds { io.printed() == text.bytes }
+  claim if fails Failure(failure) { failure.outcome is :output_lost }
+
   io.with_stdout(add => add(text)) catch e {
     fail Failure { outcome: :output_lost, message: "the output is incomplete: {e}" }
   }
 }
 
 fn measure_one(railway: Railway, from: Str, to: Str) -> Outcome {
+  claim if succeeds {
+    result is :all_placed and printed_distance(railway, from, to, 0)
+  }
+
+  claim if fails Failure(failure) {
+    failure.outcome is :output_lost
+      or (failure.outcome is :refused and printed_distance(railway, from, to, 1))
+  }
+
   (start, end) = (position.read(railway, from), position.read(railway, to)) catch refusal {
     fail Failure { outcome: :refused, message: refusal.message }
   }
@@ -53,25 +103,41 @@ fn measure_one(railway: Railway, from: Str, to: Str) -> Outcome {
 }
 
 fn print_findings(findings: Findings) -> Outcome {
+  claim if succeeds {
+    result.exit_code <= 1 and printed_findings(findings, result.exit_code)
+  }
+
+  claim if fails Failure(failure) { failure.outcome is :output_lost }
+
   print(findings.text())
   if findings.has_refusals() { :refused } else { :all_placed }
 }
 
 fn run(command: Command) -> Outcome {
+  claim if succeeds { is_answered(command, result.exit_code) }
+  claim if fails Failure(failure) {
+    failure.outcome.exit_code > 1 or is_answered(command, failure.outcome.exit_code)
+  }
+
   match command {
-    :distance(map, from, to) => measure_one(with_sheet(map, map_file.read), from, to)
-    :works(map, works) => {
-      railway = with_sheet(map, map_file.read)
-      print_findings(with_sheet(works, text => recheck.works(railway, text)))
-    }
-    :assets(map, assets) => {
-      railway = with_sheet(map, map_file.read)
-      print_findings(with_sheet(assets, text => recheck.assets(railway, text)))
-    }
+    :distance(map, from, to) => measure_one(read_map(map), from, to)
+    :works(map, works) => print_findings(recheck_works(read_map(map), works))
+    :assets(map, assets) => print_findings(recheck_assets(read_map(map), assets))
   }
 }
 
 fn main() -> u8 {
+  // The command line is run once, and its outcome is the exit code.
+  claim before run(given) {
+    any cli.read<Command>(_, _, _, _, _) returned asked { asked == given }
+  }
+
+  claim run.calls.size <= 1
+  claim never uses Stdout except [run, cli.read, cli.report]
+  claim cli.read<Command> failed _
+    or (any run(_) returned outcome { result == outcome.exit_code })
+    or any run(_) failed Failure(failure) { result == failure.outcome.exit_code }
+
   command = cli.read<Command>("chainage") catch e { return cli.report(e) }
   outcome = run(command) catch failure {
     return io.report(failure.outcome.exit_code, "chainage: {system.unquoted_line(failure.message)}")

@@ -1,0 +1,36 @@
+// What a whole run has to print, and its exit code, for main's claim. None of this is built.
+part of main
+
+spec fn printed_distance(railway: Railway, start: Str, end: Str, exit_code: u8) -> Bool {
+  if exit_code == 1 {
+    io.printed() == "".bytes
+      and (position.means_no_place(railway, start) or position.means_no_place(railway, end))
+  } else {
+    any report.distance(_, from, to) returned text {
+      position.means(railway, start, from)
+        and position.means(railway, end, to)
+        and report.shows(text, report.span_text(railway, from, to), railway, from, to)
+        and io.printed() == text.bytes
+    }
+  }
+}
+
+spec fn printed_findings(findings: Findings, exit_code: u8) -> Bool {
+  io.printed() == findings.report_text() and (exit_code == 1) == (findings.total(:refused) > 0)
+}
+
+// The files that the command names were read, and the answer for them is all that was printed. The
+// claims of the three functions that read them say what each returns.
+spec fn is_answered(command: Command, exit_code: u8) -> Bool {
+  any read_map(file) returned railway {
+    match command {
+      :distance(map, from, to) => file == map and printed_distance(railway, from, to, exit_code)
+      :works(map, works) => file == map and any recheck_works(used, records) returned findings {
+        used == railway and records == works and printed_findings(findings, exit_code)
+      }
+      :assets(map, assets) => file == map and any recheck_assets(used, records) returned findings {
+        used == railway and records == assets and printed_findings(findings, exit_code)
+      }
+    }
+  }
+}
