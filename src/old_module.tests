@@ -68,3 +68,43 @@ table Fragment | text: Str {
 test "no text crashes the reader, or gets a mileage out of range" (fragments: List<Fragment>) {
   _ = OldModule.read(fragments.map(fragment => fragment.text).join("")) catch _ { return }
 }
+
+// A model of the reader, which cuts the text at each unit in turn.
+fn plain_read(text: Str) -> Int? {
+  if text.trim_chars(blanks).is_empty() { return none }
+  var rest = text.lower_ascii(), total = 0
+  for (unit, yards, limit) in [("m", 1760, 1_000_000), ("ch", 22, 80), ("yd", 1, 22)] {
+    (digits, some(after)) = rest.cut_text(unit) else continue
+    count = try digits.trim_chars(blanks).parse_digits(10)
+    if count >= limit { return none }
+    total += Int(count) * yards
+    rest = after
+  }
+
+  if rest.trim_chars(blanks).is_empty() { total } else { none }
+}
+
+const blanks = ascii_set(" \t")
+
+fn read_or_none(text: Str) -> Int? {
+  OldModule.read(text) catch _ { return none }
+}
+
+test "every text of up to four pieces is read as the model reads it" {
+  pieces = ["", "0", "09", "21", "22", "79", "80", "m", "CH", "yd", "1m", "2ch", " ", "-", "."]
+  for a in pieces {
+    for b in pieces {
+      for c in pieces {
+        for d in pieces {
+          text = "{a}{b}{c}{d}"
+          expect (text, read_or_none(text)) == (text, plain_read(text))
+        }
+      }
+    }
+  }
+}
+
+test "a longer text is read as the model reads it" (fragments: List<Fragment>) {
+  text = fragments.map(fragment => fragment.text).join("")
+  expect read_or_none(text) == plain_read(text)
+}
