@@ -87,6 +87,8 @@ pub fn works(railway: Railway, text: Str) -> Findings {
   var entries = List<Entry>()
   for done, row in take rows {
     invariant entries.size == done
+
+    // Each entry so far is for the row at the same index.
     invariant every at, entry in entries { entry.is_for_works_row(railway, text, at) }
 
     entries.push(check_job(railway, label(row, "job"), row.cell("from"), row.cell("to")))
@@ -103,6 +105,8 @@ pub fn assets(railway: Railway, text: Str) -> Findings {
   var entries = List<Entry>()
   for done, row in take rows {
     invariant entries.size == done
+
+    // Each entry so far is for the row at the same index.
     invariant every at, entry in entries { entry.is_for_assets_row(railway, text, at) }
 
     entries.push(check_asset(railway, label(row, "asset"), row.cell("position")))
