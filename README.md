@@ -22,7 +22,7 @@ each row of one with `asset` and `position`, and measures to it from the start o
 mark a row REFUSED if a position is ambiguous, off the track or unreadable, and go on to the next.
 
 The exit code is 0 if every position was placed, 1 if any was refused, 2 for a bad file or command
-line, and 3 if the report couldn't be written.
+line, and 3 if the report couldn't be written. A pipe that's closed early, as by `head`, gives 141.
 
 ## Positions
 Write `5m 10ch`, or `5m 10ch 11yd`, with 80 chains to the mile and 22 yards to the chain. A part that
@@ -42,19 +42,57 @@ at a break, or `leaves` an earlier one at a junction. The optional `note` is sho
 break or junction in an explanation.
 
 ## What's proved
-For every map, and any places on it:
+These hold for every map and every record, in any run that ends without a crash.
+
+**Distances**
 - Along one route, adjoining distances add up to the whole, to the yard.
-- A distance is the length of a route that changes section only at the map's breaks and junctions.
-  It's never negative, is the same both ways, and is never longer than going by way of a third place.
-- A distance within one section is the old module's figure. This rests on the C code subtracting
-  correctly, which is checked on every call.
-- A position with no section is placed if exactly one spot has its number, and is otherwise refused.
-  One with a section is placed if that section has the number, and nowhere else.
-- The old figure and the adjustments add up to the new figure. Each adjustment is the size of the
-  jump at a real break or junction, or is twice a leg or twice the old figure, where subtraction had
-  the sign wrong.
+- A distance is the length of a route that changes section only at the map's breaks and junctions,
+  and is never in a section twice. It's never negative, is the same both ways, and is never longer
+  than going by way of a third place.
+- A distance within one section is the old module's figure.
+
+**Explanations**
+- The old figure and the adjustments add up to the new figure.
+- The adjustments are each break and junction on the route and each leg of it that runs backward,
+  once each and in order, and then one more if the ends are numbered in reverse. There are no others,
+  and the size and sign of each follow from its reason.
+- On a route that covers some track, and heads only away from the start of the line or only toward
+  it, a gap takes its length off, a repeat adds its own, and nothing is put down to doubling back.
+
+**Positions**
+- A position's number is the old module's answer for the text before the first ` in `, and its
+  section is the text after that.
+- With no section, it's placed if exactly one spot has its number. With one, it's placed if that
+  section has the number, and nowhere else. Any other is refused, as is one that the old module
+  can't read.
+
+**Files**
+- A map that's accepted has a section for each row that isn't blank, in order, with that row's name,
+  ends, join and note. Each cell comes from under its own heading.
+- Its sections have different names, their numbers rise, and each joins the track of an earlier one.
+  A break is at the end of a section, and only one section follows it.
+
+**Reports**
+- If a command exits with 0 or 1, its standard output is the report for the files and positions that
+  it was given, and nothing else. `distance` prints none if it refuses a position.
+- `works` and `assets` have an entry for each row that isn't blank, in order. A row is refused just
+  when one of its own positions is. Otherwise its entry has its own places, its new figure and, if
+  the old one differs, that and each adjustment's amount, in the right miles, chains and yards.
+- The counts are those of the entries, and the code is 1 just when something was refused.
+
+The proofs stop at the C code, whose reading of a number they take as given. They also rely on the
+claims of Stet's own libraries, such as how CSV is split into cells.
+
+## What's checked on every call
+That the C code subtracts correctly, and that any mileage it reads is in range. If not, the run stops.
 
 ## What's only tested
-Reading positions in C, splitting off a section's name, reading the CSV files, that an explanation
-lists each crossing once and with the right sign, and the reports' wording and counts. Distances and
-ambiguity are also compared with a model that paces out random maps a yard at a time.
+- That the C code reads a position correctly. It's compared with a plain model, on some 50,000 short
+  texts and on random longer ones.
+- That a good file is accepted, what's said about a bad one, exit codes 2 and 3, and that nothing
+  crashes.
+- The words that give the reason for an adjustment or a refusal, including the positions in them.
+- Line numbers, the first line of `assets`, and the layout of an entry that has a control character.
+
+Random maps and records are also written out as CSV, in several styles. Each command's whole output
+and exit code are then compared with a model that walks the track a yard at a time.
