@@ -36,6 +36,20 @@ test "a job with two bad ends has both reported, and is counted once" {
     """
 }
 
+test "a job whose name runs over two lines keeps its figures, and the next has its own line" {
+  expect works(valley(), "job,from,to\n\"Drains\nnorth\",3m,4m\nFence,2m,3m\n").text() == """
+    Drains\u{fffd}north (line 2): 3m 00ch in Riverside to 4m 00ch in Cutting
+      74ch (1,628 yd), was 1m 00ch (1,760 yd)
+        -6ch  gap: 3m 40ch in Riverside is 3m 46ch in Cutting (curve eased)
+
+    Fence (line 4): 2m 00ch in Riverside to 3m 00ch in Riverside
+      1m 00ch (1,760 yd), unchanged
+
+    1 unchanged, 1 changed, 0 refused
+
+    """
+}
+
 expect works(valley(), "job,from,to\n").text() == "0 unchanged, 0 changed, 0 refused\n"
 
 test "each asset is placed or flagged" {

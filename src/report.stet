@@ -49,6 +49,12 @@ pub fn entry(heading: Str, details: [Text]) -> Text {
     result == heading.bytes + "\n" + details.flat_map(detail => "  ".bytes + detail + "\n")
   }
 
+  // Whatever a name holds, no line is lost, and none is added.
+  claim result
+    == printf.replace_control_chars(heading).bytes
+      + "\n"
+      + details.flat_map(detail => "  ".bytes + printf.replace_control_chars(detail) + "\n")
+
   var text = "{printf.replace_control_chars(heading)}\n"
   for detail in details { text.add("  {printf.replace_control_chars(detail)}\n") }
   text
