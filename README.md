@@ -78,6 +78,7 @@ These hold for every map and every record, in any run that ends without a crash.
 - `works` and `assets` have an entry for each row that isn't blank, in order. A row is refused just
   when one of its own positions is. Otherwise its entry has its own places, its new figure and, if
   the old one differs, that and each adjustment's amount, in the right miles, chains and yards.
+- `assets` measures from the start of the line, and its first line names that place.
 - A control character in a name or a note is shown as `�`, and the rest of its entry is kept.
 - The counts are those of the entries, and the code is 1 just when something was refused.
 
@@ -93,7 +94,7 @@ That the C code subtracts correctly, and that any mileage it reads is in range. 
 - That a good file is accepted, what's said about a bad one, exit codes 2 and 3, and that nothing
   crashes.
 - The words that give the reason for an adjustment or a refusal, including the positions in them.
-- Line numbers, and the first line of `assets`.
+- Line numbers.
 
 Random maps and records are also written out as CSV, in several styles. Each command's whole output
 and exit code are then compared with a model that walks the track a yard at a time.

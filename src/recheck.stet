@@ -2,6 +2,7 @@
 // rest.
 part recheck_spec
 
+import printf
 import ./measurement
 import ./position
 import ./railway { Place, Railway }

@@ -52,11 +52,15 @@ spec fn Entry.is_for_job(self, railway: Railway, label: [u8], start: [u8], end: 
   }
 }
 
+spec fn start_of_line(railway: Railway) -> Place {
+  Place { section: 0, mileage: railway.sections[0].start }
+}
+
 spec fn Entry.is_for_asset(self, railway: Railway, label: [u8], written: [u8]) -> Bool {
   if @verdict is :refused {
     @refuses(label) and position.means_no_place(railway, written)
   } else {
-    origin = Place { section: 0, mileage: railway.sections[0].start }
+    origin = start_of_line(railway)
     any place: Place {
       position.means(railway, written, place)
         and @measures(label + ": " + position.place_text(railway, place), railway, origin, place)
@@ -95,7 +99,17 @@ spec fn Entry.is_for_assets_row(self, railway: Railway, text: Str, row: Int) -> 
   }
 }
 
+// The title names the place that every asset is measured from, and says nothing else.
+spec fn is_assets_title(title: Str, railway: Railway) -> Bool {
+  origin = position.place_text(railway, start_of_line(railway))
+  any heading: Text {
+    heading == "Distances are from the start of the line, ".bytes + origin + "."
+      and title == printf.replace_control_chars(heading).bytes + "\n\n"
+  }
+}
+
 pub spec fn Findings.are_for_assets(self, railway: Railway, text: Str) -> Bool {
-  @entries.size == sheet.row_count(text)
+  is_assets_title(@title, railway)
+    and @entries.size == sheet.row_count(text)
     and every row, entry in @entries { entry.is_for_assets_row(railway, text, row) }
 }
