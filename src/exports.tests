@@ -66,3 +66,11 @@ pub fn Style.map(self, railway: Railway) -> Text {
 
   @sheet(["section", "from", "to", "follows", "leaves", "note"], rows)
 }
+
+// Changes one byte of a file, or if there's no new byte, cuts the file short there.
+pub fn damaged(text: Str, at: u16, new_byte: u8?) -> Text {
+  var bytes = copy text.bytes
+  index = Int(at) % bytes.size
+  if new_byte is some(byte) { bytes[index] = byte } else { bytes.truncate(index) }
+  bytes.utf8_lossy()
+}

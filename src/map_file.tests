@@ -45,8 +45,5 @@ test "a mistake in a row is reported with its line" {
 }
 
 test "a damaged map is read or refused, and never panics" (at: u16, new_byte: u8?) {
-  var damaged = copy valley_map.bytes
-  index = Int(at) % damaged.size
-  if new_byte is some(byte) { damaged[index] = byte } else { damaged.truncate(index) }
-  _ = read(damaged.utf8_lossy()) catch _ { return }
+  _ = read(exports.damaged(valley_map, at, new_byte)) catch _ { return }
 }

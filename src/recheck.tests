@@ -1,3 +1,4 @@
+import ./exports
 import ./railway { Section }
 import ./samples { mileage, valley }
 
@@ -86,4 +87,21 @@ test "each asset is placed or flagged" {
 test "the line needn't start at milepost zero" {
   map = Railway(Section { name: "Main", start: mileage(12, 40), end: mileage(20, 0), join: none })
   expect assets(map, "asset,position\nBridge,13m\n").text().contains("40ch (880 yd), unchanged")
+}
+
+const sample_works: Str = embed "../sample/works.csv"
+const sample_assets: Str = embed "../sample/assets.csv"
+
+test "the samples that README.md runs have the verdicts that they're there to show" {
+  expect works(valley(), sample_works).entries.map(entry => entry.verdict)
+    == [:unchanged, :changed, :refused, :changed]
+  expect assets(valley(), sample_assets).entries.map(entry => entry.verdict)
+    == [:unchanged, :refused, :refused, :changed]
+}
+
+// stet doesn't damage the inputs of a test that can run C code, so this one does it for itself.
+test "damaged records are reported on or refused, and never panic" (at: u16, new_byte: u8?) {
+  map = valley()
+  _ = works(map, exports.damaged(sample_works, at, new_byte)) catch sheet.BadSheet(_) {}
+  _ = assets(map, exports.damaged(sample_assets, at, new_byte)) catch sheet.BadSheet(_) {}
 }
