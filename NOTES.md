@@ -30,6 +30,8 @@
   other columns are ignored, and blank rows are skipped. A column that's used can't appear twice, and
   every row that isn't blank needs a cell for each heading.
 - Only one section may follow another. Any more at that spot are branches.
+- An adjustment corrects the old subtraction, so a gap can add yards and a repeat can take them off.
+  That happens only on a route that turns back, as README.md defines it, or that covers no track.
 - A distance whose gaps and repeats cancel out is reported as unchanged, with no explanation.
 - Chains over 79 and yards over 21 are refused, and not carried. The old module reads up to 999999
   miles, and no negative mileage.

@@ -56,8 +56,9 @@ These hold for every map and every record, in any run that ends without a crash.
 - The adjustments are each break and junction on the route and each leg of it that runs backward,
   once each and in order, and then one more if the ends are numbered in reverse. There are no others,
   and the size and sign of each follow from its reason.
-- On a route that covers some track, and heads only away from the start of the line or only toward
-  it, a gap takes its length off, a repeat adds its own, and nothing is put down to doubling back.
+- On a route that covers some track and never turns back, a gap takes its length off, a repeat adds
+  its own, and nothing is put down to doubling back. A route turns back if it heads both toward the
+  start of the line and away from it, even if only by stepping over a break or a junction at one end.
 
 **Positions**
 - A position's number is the old module's answer for the text before the first ` in `, and its
@@ -73,8 +74,8 @@ These hold for every map and every record, in any run that ends without a crash.
   A break is at the end of a section, and only one section follows it.
 
 **Reports**
-- If a command exits with 0 or 1, its standard output is the report for the files and positions that
-  it was given, and nothing else. `distance` prints none if it refuses a position.
+- If a command is run and exits with 0 or 1, its standard output is the report for the files and
+  positions that it was given, and nothing else. `distance` prints none if it refuses a position.
 - `works` and `assets` have an entry for each row that isn't blank, in order. A row is refused just
   when one of its own positions is. Otherwise its entry has its own places, its new figure and, if
   the old one differs, that and each adjustment's amount, in the right miles, chains and yards.
@@ -91,8 +92,8 @@ That the C code subtracts correctly, and that any mileage it reads is in range. 
 ## What's only tested
 - That the C code reads a position correctly. It's compared with a plain model, on some 50,000 short
   texts and on random longer ones.
-- That a good file is accepted, what's said about a bad one, exit codes 2 and 3, and that nothing
-  crashes.
+- That a good file or command line is accepted, what's done with a bad one, exit codes 2 and 3, and
+  that nothing crashes.
 - The words that give the reason for an adjustment or a refusal, including the positions in them.
 - Line numbers.
 

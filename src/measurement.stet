@@ -138,7 +138,7 @@ pub fn measure(railway: Railway, from: Place, to: Place) -> Measurement {
 }
 
 // Which way is forward. Either choice would balance, but with this one, a gap always takes yards
-// off and a repeat always adds them, on any route that goes straight up or down the line.
+// off and a repeat always adds them, on any route that `is_one_way` describes.
 fn counts_up(found: Route, from: Place, to: Place) -> Bool {
   rises = found.legs.any(leg => leg.to > leg.from)
   falls = found.legs.any(leg => leg.to < leg.from)
