@@ -1,6 +1,13 @@
 # Notes
 
 ## Open questions about the spec
+- **Should a number in a gap be placed on a branch that also has it?** Taken as yes, since it occurs
+  once. But then a record from before the realignment isn't flagged: a hut at `3m 43ch`, on the curve
+  that was removed, is placed on a branch numbered from `3m 40ch`, and counted as unchanged. The
+  alternative is to refuse such a number unless its section is named.
+- **Do the railway's records have a `section` column?** Taken as no, so it's ignored like any other
+  column. `1m 35ch` with `Quarry` beside it is placed in Riverside, without a warning, if only
+  Riverside has that number. The alternative is to read that column, or to refuse a file that has it.
 - **Does a line ever loop back, or count down?** The spec speaks only of breaks and branches. So the
   map is a tree, with one route between any two places, and each section's numbers rise away from
   the start of the line. A triangle can't be mapped, and a section that counts down is refused.
@@ -24,8 +31,7 @@
   gap are on the track.
 - A number is ambiguous if any two spots have it, even on different branches. One end of a job is
   never used to guess the other's section.
-- A number that's in a gap on one line, but on the track of another, occurs once and is placed there.
-  The report always names the section that was used.
+- The report always names the section that was used.
 - Section names must match exactly, capitals included. Column headings may be in any order or case,
   other columns are ignored, and blank rows are skipped. A column that's used can't appear twice, and
   every row that isn't blank needs a cell for each heading.

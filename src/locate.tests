@@ -30,6 +30,14 @@ test "a position that isn't on the track is refused" {
   expect anywhere(valley(), mileage(8, 0) + 1) fails :beyond_map
 }
 
+test "a number in a gap is placed on a branch that has it, unless the main line is named" {
+  var map = valley()
+  join = Join { kind: :junction, at: place(riverside, 3, 40) }
+  map.add(Section { name: "Wharf", start: mileage(3, 40), end: mileage(4, 0), join })
+  expect anywhere(map, mileage(3, 43)) == place(4, 3, 43)
+  expect in_section(map, each("Riverside", "Cutting"), mileage(3, 43)) fails :outside(_)
+}
+
 test "a named section is never swapped for one that has the number" {
   expect in_section(valley(), "Quarry", mileage(2, 0)) fails :outside(quarry)
   expect in_section(valley(), each("Quary", "quarry", ""), mileage(2, 0)) fails :unknown_section

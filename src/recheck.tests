@@ -84,6 +84,12 @@ test "each asset is placed or flagged" {
     """
 }
 
+test "a section column is ignored, like any other" {
+  expect assets(valley(), "asset,position,section\nCrane,1m 35ch,Quarry\n")
+    .text()
+    .contains("Crane (line 2): 1m 35ch in Riverside\n")
+}
+
 test "the line needn't start at milepost zero" {
   map = Railway(Section { name: "Main", start: mileage(12, 40), end: mileage(20, 0), join: none })
   expect assets(map, "asset,position\nBridge,13m\n").text().contains("40ch (880 yd), unchanged")
