@@ -8,14 +8,6 @@
 - **Do the railway's records have a `section` column?** Taken as no, so it's ignored like any other
   column. `1m 35ch` with `Quarry` beside it is placed in Riverside, without a warning, if only
   Riverside has that number. The alternative is to read that column, or to refuse a file that has it.
-- **Does a line ever loop back, or count down?** The spec speaks only of breaks and branches. So the
-  map is a tree, with one route between any two places, and each section's numbers rise away from
-  the start of the line. A triangle can't be mapped, and a section that counts down is refused.
-- **Does a number occur twice if both are the same spot,** as where a branch carries on the main
-  line's numbers? Taken as no: it's accepted without a section, since no distance depends on which
-  was meant.
-- **What did the old module read?** The spec gives miles and chains, but asks for sums in yards. So
-  a position may end in odd yards, as in `3m 40ch 11yd`.
 
 ## Rules that must always hold
 1. A distance that crosses no break or junction is exactly what the old module gives.
@@ -31,6 +23,8 @@
   gap are on the track.
 - A number is ambiguous if any two spots have it, even on different branches. One end of a job is
   never used to guess the other's section.
+- A number that two sections share at the very same spot isn't ambiguous, as where a branch carries
+  on the main line's numbers.
 - The report always names the section that was used.
 - Section names must match exactly, capitals included. Column headings may be in any order or case,
   other columns are ignored, and blank rows are skipped. A column that's used can't appear twice, and

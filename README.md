@@ -41,6 +41,10 @@ The first section starts the line. Each of the others either `follows` the end o
 at a break, or `leaves` an earlier one at a junction. The optional `note` is shown beside that
 break or junction in an explanation.
 
+So the map is a tree, with one route between any two places, and each section's numbers have to rise
+away from the start of the line. A loop or a triangle can't be mapped, and a section that counts
+down is refused.
+
 ## What's proved
 These hold for every map and every record, in any run that ends without a crash.
 
