@@ -1,6 +1,6 @@
 // Finds the one spot on the track that a position means, or says why there isn't one.
 import ./old_module { Mileage }
-import ./railway { Place, Railway }
+import ./railway { Join, Place, Railway }
 import ./route
 import ./track
 
@@ -14,6 +14,14 @@ pub type Unplaced =
 
 spec fn covers(railway: Railway, section: Int, mileage: Mileage) -> Bool {
   railway.sections[section].start <= mileage <= railway.sections[section].end
+}
+
+// The number is strictly between the end of a section and the start of the one that follows it.
+pub spec fn is_in_gap(railway: Railway, mileage: Mileage) -> Bool {
+  any section in railway.sections {
+    section.join is some(Join { kind: :numbering_break, at })
+      and railway.sections[at.section].end < mileage < section.start
+  }
 }
 
 // No other spot on the railway has this place's number.
@@ -63,8 +71,11 @@ pub fn anywhere(railway: Railway, mileage: Mileage) -> Place {
   claim if succeeds { railway.has(result) and result.mileage == mileage }
   claim if succeeds { is_only_spot(railway, result) }
 
-  // It's refused only if no spot has the number, or two do.
-  claim if fails {
+  // The track that had this number may be gone, so no other track is taken for it.
+  claim if is_in_gap(railway, mileage) { fails }
+
+  // Any other number is refused only if no spot has it, or two do.
+  claim if fails and not is_in_gap(railway, mileage) {
     (every section in 0..railway.sections.size { not covers(railway, section, mileage) })
       or any one in 0..railway.sections.size {
         any other in 0..railway.sections.size {
@@ -79,7 +90,7 @@ pub fn anywhere(railway: Railway, mileage: Mileage) -> Place {
       }
   }
 
-  claim if fails {
+  claim if fails and not is_in_gap(railway, mileage) {
     every section in 0..railway.sections.size {
       if covers(railway, section, mileage) { not is_only_spot(railway, Place { section, mileage }) }
     }

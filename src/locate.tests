@@ -1,3 +1,4 @@
+import ./model
 import ./railway { Join, Section }
 import ./samples { SectionPlan, cutting, deviation, mileage, place, quarry, riverside, valley }
 
@@ -44,12 +45,17 @@ test "a named section is never swapped for one that has the number" {
   expect in_section(valley(), each("Quary", "quarry", ""), mileage(2, 0)) fails :unknown_section
 }
 
-test "a number is accepted just when it marks one spot" (plans: List<SectionPlan>) {
-  map = samples.planned(plans)
-  for number in 0..=16 {
+test "a number is accepted just when it marks one spot and isn't in a gap" (
+  plans: List<SectionPlan>,
+) {
+  // At twice the size, even the shortest gap has a number in it.
+  map = samples.stretched(samples.planned(plans), 2)
+  for number in 0..=32 {
     spots = samples.every_place(map).filter(spot => spot.mileage == number)
-    if spots.is_empty() {
-      expect anywhere(map, number) fails :gap(_) | :beyond_map
+    if model.gaps_with(map, number) is [(_, after), ..] {
+      expect anywhere(map, number) fails :gap(after.section)
+    } else if spots.is_empty() {
+      expect anywhere(map, number) fails :beyond_map
     } else if spots.all(spot => samples.paced_from(map, spots[0]).get(spot) == 0) {
       expect spots.has(anywhere(map, number))
     } else {

@@ -86,21 +86,28 @@ fn Line.read_named(self, number: Int, index: Int) -> Reading {
 
 fn Line.read_bare(self, number: Int, spots: [Place]) -> Reading {
   text = @style.number(number * @times)
-  if spots is [place, ..] {
-    if spots.all(spot => measure(@map, place, spot).yards == 0) { return Reading { text, place } }
-    choices = spots.map(spot => "\"in {@map.sections[spot.section].name}\"")
-    return refused(text, "is ambiguous: add {choices.join(" or ")}")
+  choices = spots.map(spot => "\"in {@map.sections[spot.section].name}\"").join(" or ")
+  if gaps_with(@map, number) is [(before, after), ..] {
+    offer = if spots.is_empty() { "" } else { ": if it's on other track, add {choices}" }
+    return refused(text, "is in the gap between {@place(before)} and {@place(after)}{offer}")
   }
 
-  for index, section in @map.sections {
+  [place, ..] = spots else return refused(text, "isn't in any section of the map")
+  if spots.all(spot => measure(@map, place, spot).yards == 0) { return Reading { text, place } }
+  refused(text, "is ambiguous: add {choices}")
+}
+
+// The two sides of each gap that holds a number, in the map's order.
+pub fn gaps_with(railway: Railway, number: Int) -> List<(Place, Place)> {
+  var gaps = List<(Place, Place)>()
+  for index, section in railway.sections {
     join = section.join else continue
     if join.kind is :numbering_break and join.at.mileage < number < section.start {
-      after = Place { section: index, mileage: section.start }
-      return refused(text, "is in the gap between {@place(join.at)} and {@place(after)}")
+      gaps.push((join.at, Place { section: index, mileage: section.start }))
     }
   }
 
-  refused(text, "isn't in any section of the map")
+  gaps
 }
 
 fn Line.amount(self, small_yards: Int, shows_zero_miles: Bool = false) -> Text {

@@ -29,11 +29,12 @@ pub spec fn was_unreadable(number: [u8]) -> Bool {
   any OldModule.read(given) failed _ { given == number }
 }
 
-// The place is in the section that the text names. If it names none, no other spot has its number.
+// The place is in the section that the text names. If it names none, its number isn't in a gap, and
+// no other spot has it.
 spec fn singles_out(railway: Railway, text: [u8], place: Place) -> Bool {
   railway.has(place) and match section_part(text) {
     some(name) => railway.sections[place.section].name == name
-    none => locate.is_only_spot(railway, place)
+    none => not locate.is_in_gap(railway, place.mileage) and locate.is_only_spot(railway, place)
   }
 }
 

@@ -49,3 +49,18 @@ test "every place reads back as it was written" (plans: List<SectionPlan>) {
   map = samples.planned(plans)
   for spot in samples.every_place(map) { expect read(map, write(map, spot)) == spot }
 }
+
+test "no new track makes a number that fell in a gap acceptable" (plans: List<SectionPlan>) {
+  // Each map is the one before it with a section added.
+  maps = List.filled_by(7, size => samples.stretched(samples.planned(plans.first_items(size)), 2))
+  for number in 0..=32 {
+    var fell_in_gap = false
+    for map in maps {
+      text = notation.position(number)
+      if fell_in_gap { expect read(map, text) fails Refusal { .. } }
+      _ = read(map, text) catch refused {
+        if refused.message.contains(" is in the gap ") { fell_in_gap = true }
+      }
+    }
+  }
+}
