@@ -1,10 +1,6 @@
 # Notes
 
 ## Open questions about the spec
-- **Should a number in a gap be placed on a branch that also has it?** Taken as yes, since it occurs
-  once. But then a record from before the realignment isn't flagged: a hut at `3m 43ch`, on the curve
-  that was removed, is placed on a branch numbered from `3m 40ch`, and counted as unchanged. The
-  alternative is to refuse such a number unless its section is named.
 - **Do the railway's records have a `section` column?** Taken as no, so it's ignored like any other
   column. `1m 35ch` with `Quarry` beside it is placed in Riverside, without a warning, if only
   Riverside has that number. The alternative is to read that column, or to refuse a file that has it.
@@ -13,7 +9,8 @@
 1. A distance that crosses no break or junction is exactly what the old module gives.
 2. Along one route, adjoining distances add up to the whole, to the yard.
 3. A position that occurs twice is refused unless its section is named. Nothing is ever guessed.
-4. A position that isn't on the track, such as one in a gap, is never given a distance.
+4. A position that isn't on the track is never given a distance. A number in a gap is never placed
+   unless its section is named.
 5. A distance is the track that you would walk: never negative, the same both ways, and never longer
    than going by way of somewhere else.
 6. A changed distance is explained by the breaks and junctions crossed, with no yard left over.
@@ -25,6 +22,9 @@
   never used to guess the other's section.
 - A number that two sections share at the very same spot isn't ambiguous, as where a branch carries
   on the main line's numbers.
+- The reason for a number in a gap names the first gap in the map's order that holds it, and then
+  offers each section that has the number, in the same order. It's given even if the number is also
+  ambiguous.
 - The report always names the section that was used.
 - Section names must match exactly, capitals included. Column headings may be in any order or case,
   other columns are ignored, and blank rows are skipped. A column that's used can't appear twice, and

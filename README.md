@@ -19,7 +19,7 @@ The last of those prints:
 
 `works` recalculates each job in a CSV file with the columns `job`, `from` and `to`. `assets` places
 each row of one with `asset` and `position`, and measures to it from the start of the line. Both
-mark a row REFUSED if a position is ambiguous, off the track or unreadable, and go on to the next.
+mark a row REFUSED if a position is ambiguous, in a gap, off the track or unreadable, and go on.
 
 The exit code is 0 if every position was placed, 1 if any was refused, 2 for a bad file or command
 line, and 3 if the report couldn't be written. A pipe that's closed early, as by `head`, gives 141.
@@ -27,6 +27,10 @@ line, and 3 if the report couldn't be written. A pipe that's closed early, as by
 ## Positions
 Write `5m 10ch`, or `5m 10ch 11yd`, with 80 chains to the mile and 22 yards to the chain. A part that
 is zero may be left out. If a number occurs twice, name its section: `5m 10ch in Deviation`.
+
+A number in a gap needs its section too, even if only one section has it, since it may mean track
+that was removed. A gap is the numbers strictly between the end of a section and the higher start of
+the one that `follows` it, anywhere on the map. A junction makes no gap.
 
 ## The map
 A CSV file has a row for each section, which is a stretch of track with no break in its numbers.
@@ -67,9 +71,9 @@ These hold for every map and every record, in any run that ends without a crash.
 **Positions**
 - A position's number is the old module's answer for the text before the first ` in `, and its
   section is the text after that.
-- With no section, it's placed if exactly one spot has its number. With one, it's placed if that
-  section has the number, and nowhere else. Any other is refused, as is one that the old module
-  can't read.
+- With no section, it's placed if exactly one spot has its number, and that number isn't in a gap.
+  With one, it's placed if that section has the number, and nowhere else. Any other is refused, as
+  is one that the old module can't read.
 
 **Files**
 - A map that's accepted has a section for each row that isn't blank, in order, with that row's name,

@@ -4,10 +4,11 @@ import ./railway { Join, Place, Railway }
 import ./route
 import ./track
 
-// The numbers in a `gap` were skipped by the break at the start of that section.
+// The numbers in a `gap` were skipped by the break at the start of that section. Other track may
+// still have them.
 pub type Unplaced =
   | ambiguous(sections: List<Size>)
-  | gap(section: Size)
+  | gap(section: Size, also_in: List<Size>)
   | beyond_map
   | outside(section: Size)
   | unknown_section
@@ -97,7 +98,8 @@ pub fn anywhere(railway: Railway, mileage: Mileage) -> Place {
   }
 
   sections = sections_with(railway, mileage)
-  [first, ..] = sections else fail why_missing(railway, mileage)
+  if first_gap_with(railway, mileage) is some(after) { fail Unplaced.gap(after, sections) }
+  [first, ..] = sections else fail Unplaced.beyond_map
   place = Place { section: first, mileage }
   for section in sections[1..] {
     if route.distance(railway, place, Place { section, mileage }) > 0 {
@@ -135,13 +137,12 @@ fn sections_with(railway: Railway, mileage: Mileage) -> List<Size> {
   found
 }
 
-fn why_missing(railway: Railway, mileage: Mileage) -> Unplaced {
-  for index, section in railway.sections {
-    join = section.join else continue
-    if join.kind is :numbering_break and join.at.mileage < mileage < section.start {
-      return :gap(index)
-    }
-  }
+// Returns the section that starts after that gap.
+fn first_gap_with(railway: Railway, mileage: Mileage) -> Size? {
+  claim (result is not none) == is_in_gap(railway, mileage)
 
-  :beyond_map
+  railway.sections.find_where(section => {
+    section.join is some(Join { kind: :numbering_break, at })
+      and at.mileage < mileage < section.start
+  })
 }

@@ -27,7 +27,7 @@ test "a branch that carries on the numbers shares one spot with the main line" {
 }
 
 test "a position that isn't on the track is refused" {
-  expect anywhere(valley(), each(mileage(3, 40) + 1, mileage(3, 46) - 1)) fails :gap(cutting)
+  expect anywhere(valley(), each(mileage(3, 40) + 1, mileage(3, 46) - 1)) fails :gap(cutting, [])
   expect anywhere(valley(), mileage(8, 0) + 1) fails :beyond_map
 }
 
@@ -35,7 +35,10 @@ test "a number in a gap is placed on a branch only if the branch is named" {
   var map = valley()
   join = Join { kind: :junction, at: place(riverside, 3, 40) }
   map.add(Section { name: "Wharf", start: mileage(3, 40), end: mileage(4, 0), join })
-  expect anywhere(map, each(mileage(3, 40) + 1, mileage(3, 43), mileage(3, 46) - 1)) fails :gap(_)
+  expect anywhere(map, each(mileage(3, 40) + 1, mileage(3, 43), mileage(3, 46) - 1)) fails :gap(
+    cutting,
+    [4],
+  )
   expect in_section(map, "Wharf", mileage(3, 43)) == place(4, 3, 43)
   expect in_section(map, each("Riverside", "Cutting"), mileage(3, 43)) fails :outside(_)
 }
@@ -53,7 +56,8 @@ test "a number is accepted just when it marks one spot and isn't in a gap" (
   for number in 0..=32 {
     spots = samples.every_place(map).filter(spot => spot.mileage == number)
     if model.gaps_with(map, number) is [(_, after), ..] {
-      expect anywhere(map, number) fails :gap(after.section)
+      also_in = spots.map(spot => spot.section)
+      expect anywhere(map, number) fails :gap(after.section, also_in)
     } else if spots.is_empty() {
       expect anywhere(map, number) fails :beyond_map
     } else if spots.all(spot => samples.paced_from(map, spots[0]).get(spot) == 0) {

@@ -103,13 +103,12 @@ pub fn write(railway: Railway, place: Place) -> Text {
 
 fn explain(railway: Railway, why: Unplaced) -> Text {
   match why {
-    :ambiguous(sections) => {
-      choices = sections.map(section => "\"in {railway.sections[section].name}\"")
-      "is ambiguous: add {choices.join(" or ")}"
-    }
-    :gap(section) => {
+    :ambiguous(sections) => "is ambiguous: add {choices(railway, sections)}"
+    :gap(section, also_in) => {
       before = write(railway, railway.joined_at(section))
-      "is in the gap between {before} and {write(railway, railway.start_of(section))}"
+      reason = "is in the gap between {before} and {write(railway, railway.start_of(section))}"
+      if also_in.is_empty() { return reason }
+      "{reason}: if it's on other track, add {choices(railway, also_in)}"
     }
     :beyond_map => "isn't in any section of the map"
     :outside(index) => {
@@ -119,4 +118,8 @@ fn explain(railway: Railway, why: Unplaced) -> Text {
     }
     :unknown_section => "names a section that isn't on the map"
   }
+}
+
+fn choices(railway: Railway, sections: [Size]) -> Text {
+  sections.map(section => "\"in {railway.sections[section].name}\"").join(" or ")
 }

@@ -1,6 +1,6 @@
-import ./railway { Section }
+import ./railway { Join, Section }
 import ./old_module { OldModule }
-import ./samples { SectionPlan, cutting, deviation, place, valley }
+import ./samples { SectionPlan, cutting, deviation, mileage, place, quarry, valley }
 
 fn refusal(text: Str) -> Text {
   map = valley()
@@ -38,6 +38,20 @@ test "a refusal says what's wrong" {
   expect refusal("2m in Tunnel") == "2m in Tunnel names a section that isn't on the map"
   expect refusal("2m 80ch in Riverside") == `"2m 80ch" has more than 79 chains`
   expect refusal("") == `"" isn't a position such as 3m 40ch or 3m 40ch 11yd`
+}
+
+test "a number in two gaps is refused for the first, and a branch's gap counts on the main line" {
+  var map = valley()
+  join = Join { kind: :numbering_break, at: place(quarry, 1, 30) }
+  map.add(Section { name: "Incline", start: mileage(3, 50), end: mileage(3, 60), join })
+  expect read(map, "3m 43ch") fails Refusal {
+    message: "3m 43ch is in the gap between 3m 40ch in Riverside and 3m 46ch in Cutting",
+  }
+
+  expect read(map, "2m") fails Refusal {
+    message: "2m is in the gap between 1m 30ch in Quarry and 3m 50ch in Incline"
+      + `: if it's on other track, add "in Riverside"`,
+  }
 }
 
 test "a section's name may itself have the word in" {
