@@ -154,6 +154,14 @@ test "works offers each section that has a gap's number, and a junction makes no
   })
 }
 
+test "records with two section columns give no report" with scenarios {
+  with_samples(() => {
+    write_file("assets.csv", "asset,position,section,Section\nCrane,0m 30ch,Quarry,Riverside\n")
+    expect run_command("assets map.csv assets.csv")
+      == failed(2, "assets.csv: line 1: two columns have the same name")
+  })
+}
+
 test "a map that can't be used stops the run" with scenarios {
   with_samples(() => {
     expect run_command("distance none.csv 1m 2m") == failed(2, `"none.csv": no such file or folder`)

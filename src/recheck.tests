@@ -1,6 +1,6 @@
 import ./exports
-import ./railway { Section }
-import ./samples { mileage, valley }
+import ./railway { Join, Section }
+import ./samples { mileage, place, riverside, valley }
 
 test "each job is recalculated, and a refused one doesn't stop the rest" {
   jobs = """
@@ -84,10 +84,80 @@ test "each asset is placed or flagged" {
     """
 }
 
-test "a section column is ignored, like any other" {
-  expect assets(valley(), "asset,position,section\nCrane,1m 35ch,Quarry\n")
-    .text()
-    .contains("Crane (line 2): 1m 35ch in Riverside\n")
+test "an asset is placed in the section that its row names, or refused" {
+  var map = valley()
+  join = Join { kind: :junction, at: place(riverside, 3, 40) }
+  map.add(Section { name: "Wharf", start: mileage(3, 40), end: mileage(4, 0), join })
+  register = """
+    asset,position,section
+    Crane,1m 35ch,Quarry
+    Signal 4,5m 10ch,Cutting
+    Bollard,3m 43ch,Wharf
+    Water tower,2m 15ch,
+    Signal 5,5m 10ch,
+    Trolley,2m 15ch,North
+    """
+
+  expect assets(map, register).text() == """
+    Distances are from the start of the line, 0m 00ch in Riverside.
+
+    Crane (line 2)
+      REFUSED: 1m 35ch in Quarry is outside that section, which runs from 0m 00ch to 1m 30ch
+
+    Signal 4 (line 3): 5m 10ch in Cutting
+      5m 04ch (8,888 yd), was 5m 10ch (9,020 yd)
+        -6ch  gap: 3m 40ch in Riverside is 3m 46ch in Cutting (curve eased)
+
+    Bollard (line 4): 3m 43ch in Wharf
+      3m 43ch (6,226 yd), unchanged
+
+    Water tower (line 5): 2m 15ch in Riverside
+      2m 15ch (3,850 yd), unchanged
+
+    Signal 5 (line 6)
+      REFUSED: 5m 10ch is ambiguous: add "in Cutting" or "in Deviation"
+
+    Trolley (line 7)
+      REFUSED: 2m 15ch in North names a section that isn't on the map
+
+    2 unchanged, 1 changed, 3 refused
+
+    """
+}
+
+test "a job's section cell applies to each end that names no section" {
+  jobs = """
+    Section,job,from,to
+     Quarry ,Weed the quarry line,0m 10ch,0m 50ch
+    Cutting,Cut back the trees,5m 10ch,5m 10ch in Deviation
+    Riverside,Renew the drains,3m 20ch,3m 60ch
+    Quarry,Pack the joints,4m,4m 10ch
+    """
+
+  expect works(valley(), jobs).text() == """
+    Weed the quarry line (line 2): 0m 10ch in Quarry to 0m 50ch in Quarry
+      40ch (880 yd), unchanged
+
+    Cut back the trees (line 3): 5m 10ch in Cutting to 5m 10ch in Deviation
+      20ch (440 yd), was 0ch (0 yd)
+        +20ch  repeat: 5m 20ch in Cutting is 5m 00ch in Deviation
+
+    Renew the drains (line 4)
+      REFUSED: 3m 60ch in Riverside is outside that section, which runs from 0m 00ch to 3m 40ch
+
+    Pack the joints (line 5)
+      REFUSED: 4m in Quarry is outside that section, which runs from 0m 00ch to 1m 30ch
+      REFUSED: 4m 10ch in Quarry is outside that section, which runs from 0m 00ch to 1m 30ch
+
+    1 unchanged, 1 changed, 2 refused
+
+    """
+}
+
+test "a section cell doesn't change why a number is unreadable" {
+  number = each("", "1m 80ch", "1m in", "in Quarry")
+  expect assets(valley(), "asset,position,section\nCrane,{number},Quarry\n").text()
+    == assets(valley(), "asset,position\nCrane,{number}\n").text()
 }
 
 test "the line needn't start at milepost zero" {
