@@ -1,7 +1,7 @@
 // These tests run the real main, and the real C module, on a simulated machine.
 import server/scenarios { CommandResult, run_command, write_file }
 import ./exports { Style }
-import ./model { Line, Reading, Record, Written }
+import ./model { Beside, Line, Reading, Record, Written }
 import ./samples { Scale, SectionPlan }
 
 const valley_map: [u8] = embed "../sample/map.csv"
@@ -204,36 +204,49 @@ test "distance says what the model does" (drawn: Drawn, pairs: [(Written, Writte
   )
 }
 
-test "works says what the model does" (drawn: Drawn, jobs: List<(Written, Written)>)
-    with scenarios {
+// Under any other heading, a section's name is ignored.
+type LastColumn = section | district
+
+test "works says what the model does" (
+  drawn: Drawn,
+  last: LastColumn,
+  jobs: List<(Written, Written, Beside)>,
+) with scenarios {
   with_drawn_map(drawn, line => {
     var records = List<Record>(), rows = List<List<Text>>()
-    for at, (from, to) in jobs {
+    for at, (from, to, beside) in jobs {
+      cell = if last is :section { line.cell(beside) } else { "" }
+
       // Names are reused, since nothing says that they can't be.
-      job = Record { name: "Job {at % 3}", from: line.read(from), to: line.read(to) }
-      rows.push([job.name, job.from.text, job.to.text])
+      job = Record { name: "Job {at % 3}", from: line.read(from, cell), to: line.read(to, cell) }
+      rows.push([job.name, job.from.text, job.to.text, line.cell(beside)])
       records.push(job)
     }
 
-    write_file("works.csv", line.style.sheet(["job", "from", "to"], rows))
+    write_file("works.csv", line.style.sheet(["job", "from", "to", last.name], rows))
     (stdout, has_refusal) = line.report(records, shows_from: true)
     expect run_command("works map.csv works.csv")
       == CommandResult { stdout, exit_code: if has_refusal { 1 } else { 0 } }
   })
 }
 
-test "assets says what the model does" (drawn: Drawn, assets: List<Written>) with scenarios {
+test "assets says what the model does" (
+  drawn: Drawn,
+  last: LastColumn,
+  assets: List<(Written, Beside)>,
+) with scenarios {
   with_drawn_map(drawn, line => {
     origin = samples.every_place(line.map)[0]
     from = Reading { text: "", place: origin }
     var records = List<Record>(), rows = List<List<Text>>()
-    for at, written in assets {
-      asset = Record { name: "Asset {at % 3}", from, to: line.read(written) }
-      rows.push([asset.name, asset.to.text])
+    for at, (written, beside) in assets {
+      cell = if last is :section { line.cell(beside) } else { "" }
+      asset = Record { name: "Asset {at % 3}", from, to: line.read(written, cell) }
+      rows.push([asset.name, asset.to.text, line.cell(beside)])
       records.push(asset)
     }
 
-    write_file("assets.csv", line.style.sheet(["asset", "position"], rows))
+    write_file("assets.csv", line.style.sheet(["asset", "position", last.name], rows))
     (entries, has_refusal) = line.report(records, shows_from: false)
     expect run_command("assets map.csv assets.csv") == CommandResult {
       stdout: "Distances are from the start of the line, {line.place(origin)}.\n\n{entries}",

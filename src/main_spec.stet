@@ -4,11 +4,11 @@ part of main
 spec fn printed_distance(railway: Railway, start: Str, end: Str, exit_code: u8) -> Bool {
   if exit_code == 1 {
     io.printed() == "".bytes
-      and (position.means_no_place(railway, start) or position.means_no_place(railway, end))
+      and (position.means_no_place(railway, start, "") or position.means_no_place(railway, end, ""))
   } else {
     any report.distance(_, from, to) returned text {
-      position.means(railway, start, from)
-        and position.means(railway, end, to)
+      position.means(railway, start, "", from)
+        and position.means(railway, end, "", to)
         and report.shows(text, report.span_text(railway, from, to), railway, from, to)
         and io.printed() == text.bytes
     }

@@ -55,29 +55,50 @@ pub type Written =
   | in_unknown_section(Number)
   | garbled
 
+// A row's `section` cell.
+pub type Beside = empty | section(pick: u8) | unknown_section
+
+const unknown_name = "MAIN"
+
+fn Line.name(self, pick: u8) -> Text { @map.sections[Int(pick) % @map.sections.size].name }
+
+pub fn Line.cell(self, beside: Beside) -> Text {
+  match beside {
+    :empty => ""
+    :section(pick) => @name(pick)
+    :unknown_section => unknown_name
+  }
+}
+
 // A position's text, with the place that it means or the reason that it's refused.
 pub data Reading { text: Text, place: Place? = none, refusal: Text? = none }
 
-pub fn Line.read(self, written: Written) -> Reading {
+pub fn Line.read(self, written: Written, cell: Str = "") -> Reading {
   places = samples.every_place(@map)
   match written {
     :on_track(pick) => {
       place = places[Int(pick) % places.size]
-      @read_named(place.mileage, place.section)
+      @read_named(place.mileage, @map.sections[place.section].name)
+    }
+    :bare(number) if cell != "" => Reading {
+      ..@read_named(number, cell),
+      text: @style.number(number * @times),
     }
     :bare(number) => @read_bare(number, places.filter(place => place.mileage == number))
-    :in_section(number, pick) => @read_named(number, Int(pick) % @map.sections.size)
-    :in_unknown_section(number) =>
-      refused("{@style.number(number * @times)} in MAIN", "names a section that isn't on the map")
+    :in_section(number, pick) => @read_named(number, @name(pick))
+    :in_unknown_section(number) => @read_named(number, unknown_name)
     :garbled => Reading { text: "1m 80ch", refusal: `"1m 80ch" has more than 79 chains` }
   }
 }
 
 fn refused(text: Str, why: Str) -> Reading { Reading { text, refusal: "{text} {why}" } }
 
-fn Line.read_named(self, number: Int, index: Int) -> Reading {
+fn Line.read_named(self, number: Int, name: Str) -> Reading {
+  text = "{@style.number(number * @times)} in {name}"
+  index = @map.sections.find_where(section => section.name == name)
+    else return refused(text, "names a section that isn't on the map")
+
   section = @map.sections[index]
-  text = "{@style.number(number * @times)} in {section.name}"
   place = Place { section: index, mileage: number }
   if samples.every_place(@map).has(place) { return Reading { text, place } }
   extent = "{@milepost(section.start)} to {@milepost(section.end)}"

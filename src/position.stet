@@ -29,25 +29,32 @@ pub spec fn was_unreadable(number: [u8]) -> Bool {
   any OldModule.read(given) failed _ { given == number }
 }
 
-// The place is in the section that the text names. If it names none, its number isn't in a gap, and
-// no other spot has it.
-spec fn singles_out(railway: Railway, text: [u8], place: Place) -> Bool {
-  railway.has(place) and match section_part(text) {
+// The section that's named for a position, by its own words or else by its row's `section` cell.
+spec fn named_section(text: [u8], row_section: [u8]) -> [u8]? {
+  if section_part(text) is some(own) { return own }
+  if row_section == "" { none } else { row_section }
+}
+
+// The place is in the section that's named. If none is, its number isn't in a gap, and no other
+// spot has it.
+spec fn singles_out(railway: Railway, named: [u8]?, place: Place) -> Bool {
+  railway.has(place) and match named {
     some(name) => railway.sections[place.section].name == name
     none => not locate.is_in_gap(railway, place.mileage) and locate.is_only_spot(railway, place)
   }
 }
 
-pub spec fn means(railway: Railway, text: [u8], place: Place) -> Bool {
-  was_read_as(number_part(text), place.mileage) and singles_out(railway, text, place)
+pub spec fn means(railway: Railway, text: [u8], row_section: [u8], place: Place) -> Bool {
+  was_read_as(number_part(text), place.mileage)
+    and singles_out(railway, named_section(text, row_section), place)
 }
 
 // The old module can't read its number, or no place that has that number is singled out.
-pub spec fn means_no_place(railway: Railway, text: [u8]) -> Bool {
+pub spec fn means_no_place(railway: Railway, text: [u8], row_section: [u8]) -> Bool {
   was_unreadable(number_part(text))
     or any OldModule.read(given) returned mileage {
       given == number_part(text) and every section in 0..railway.sections.size {
-        not singles_out(railway, text, Place { section, mileage })
+        not singles_out(railway, named_section(text, row_section), Place { section, mileage })
       }
     }
 }
@@ -72,7 +79,7 @@ pub fn split(text: Str) -> (Str, Str?) {
 }
 
 pub fn read(railway: Railway, text: Str) -> Place {
-  claim if succeeds { means(railway, text, result) } else { means_no_place(railway, text) }
+  claim if succeeds { means(railway, text, "", result) } else { means_no_place(railway, text, "") }
 
   // The old module is asked once, so nothing is retried or guessed.
   claim OldModule.read.calls.size == 1

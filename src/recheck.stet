@@ -61,7 +61,7 @@ fn refused(label: Str, reasons: [Text]) -> Entry {
 }
 
 fn check_job(railway: Railway, label: Str, start: Str, end: Str) -> Entry {
-  claim result.is_for_job(railway, label, start, end)
+  claim result.is_for_job(railway, label, start, end, "")
 
   // Both ends are tried, so that one run shows everything that needs mending.
   var ends = List<Place>(), reasons = List<Text>()
@@ -72,7 +72,7 @@ fn check_job(railway: Railway, label: Str, start: Str, end: Str) -> Entry {
 }
 
 fn check_asset(railway: Railway, label: Str, written: Str) -> Entry {
-  claim result.is_for_asset(railway, label, written)
+  claim result.is_for_asset(railway, label, written, "")
 
   place = position.read(railway, written) catch refusal { return refused(label, [refusal.message]) }
   measured("{label}: {position.write(railway, place)}", railway, railway.start_of(0), place)

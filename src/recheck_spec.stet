@@ -37,15 +37,23 @@ spec fn Entry.refuses(self, label: [u8]) -> Bool {
 }
 
 // A job is refused if either end has no place, and is otherwise measured between their places.
-spec fn Entry.is_for_job(self, railway: Railway, label: [u8], start: [u8], end: [u8]) -> Bool {
+spec fn Entry.is_for_job(
+  self,
+  railway: Railway,
+  label: [u8],
+  start: [u8],
+  end: [u8],
+  section: [u8],
+) -> Bool {
   if @verdict is :refused {
     @refuses(label)
-      and (position.means_no_place(railway, start) or position.means_no_place(railway, end))
+      and (position.means_no_place(railway, start, section)
+        or position.means_no_place(railway, end, section))
   } else {
     any from: Place {
       any to: Place {
-        position.means(railway, start, from)
-          and position.means(railway, end, to)
+        position.means(railway, start, section, from)
+          and position.means(railway, end, section, to)
           and @measures(label + ": " + report.span_text(railway, from, to), railway, from, to)
       }
     }
@@ -56,13 +64,19 @@ spec fn start_of_line(railway: Railway) -> Place {
   Place { section: 0, mileage: railway.sections[0].start }
 }
 
-spec fn Entry.is_for_asset(self, railway: Railway, label: [u8], written: [u8]) -> Bool {
+spec fn Entry.is_for_asset(
+  self,
+  railway: Railway,
+  label: [u8],
+  written: [u8],
+  section: [u8],
+) -> Bool {
   if @verdict is :refused {
-    @refuses(label) and position.means_no_place(railway, written)
+    @refuses(label) and position.means_no_place(railway, written, section)
   } else {
     origin = start_of_line(railway)
     any place: Place {
-      position.means(railway, written, place)
+      position.means(railway, written, section, place)
         and @measures(label + ": " + position.place_text(railway, place), railway, origin, place)
     }
   }
@@ -78,6 +92,7 @@ spec fn Entry.is_for_works_row(self, railway: Railway, text: Str, row: Int) -> B
       label_text(sheet.cell_at(text, row, "job"), line),
       sheet.cell_at(text, row, "from"),
       sheet.cell_at(text, row, "to"),
+      sheet.cell_at(text, row, "section"),
     )
   }
 }
@@ -95,6 +110,7 @@ spec fn Entry.is_for_assets_row(self, railway: Railway, text: Str, row: Int) -> 
       railway,
       label_text(sheet.cell_at(text, row, "asset"), line),
       sheet.cell_at(text, row, "position"),
+      sheet.cell_at(text, row, "section"),
     )
   }
 }
