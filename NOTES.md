@@ -1,9 +1,7 @@
 # Notes
 
 ## Open questions about the spec
-- **Do the railway's records have a `section` column?** Taken as no, so it's ignored like any other
-  column. `1m 35ch` with `Quarry` beside it is placed in Riverside, without a warning, if only
-  Riverside has that number. The alternative is to read that column, or to refuse a file that has it.
+None.
 
 ## Rules that must always hold
 1. A distance that crosses no break or junction is exactly what the old module gives.
@@ -14,6 +12,9 @@
 5. A distance is the track that you would walk: never negative, the same both ways, and never longer
    than going by way of somewhere else.
 6. A changed distance is explained by the breaks and junctions crossed, with no yard left over.
+7. A position is never placed outside the section named for it, by its own words or else by its
+   row's `section` cell.
+8. A row with no `section` cell filled is read as if there were no such column.
 
 ## Other rules
 - A section includes both of its ends, so both ends of a repeat are ambiguous, and both sides of a
@@ -25,6 +26,8 @@
 - The reason for a number in a gap names the first gap in the map's order that holds it, and then
   offers each section that has the number, in the same order. It's given even if the number is also
   ambiguous.
+- When a position takes its row's section, a refusal quotes it with ` in ` and that name after it,
+  unless its number is unreadable.
 - The report always names the section that was used.
 - Section names must match exactly, capitals included. Column headings may be in any order or case,
   other columns are ignored, and blank rows are skipped. A column that's used can't appear twice, and

@@ -21,6 +21,10 @@ The last of those prints:
 each row of one with `asset` and `position`, and measures to it from the start of the line. Both
 mark a row REFUSED if a position is ambiguous, in a gap, off the track or unreadable, and go on.
 
+Either file may also have a `section` column. Where its cell is filled, each position in the row that
+names no section is in that one. A position that names its own keeps it, so a job can run from one
+section to another.
+
 The exit code is 0 if every position was placed, 1 if any was refused, 2 for a bad file or command
 line, and 3 if the report couldn't be written. A pipe that's closed early, as by `head`, gives 141.
 
@@ -70,7 +74,8 @@ These hold for every map and every record, in any run that ends without a crash.
 
 **Positions**
 - A position's number is the old module's answer for the text before the first ` in `, and its
-  section is the text after that.
+  section is the text after that. With no ` in `, its section is its row's `section` cell, if that's
+  filled.
 - With no section, it's placed if exactly one spot has its number, and that number isn't in a gap.
   With one, it's placed if that section has the number, and nowhere else. Any other is refused, as
   is one that the old module can't read.

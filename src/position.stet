@@ -78,21 +78,29 @@ pub fn split(text: Str) -> (Str, Str?) {
   (number, name.trim())
 }
 
-pub fn read(railway: Railway, text: Str) -> Place {
-  claim if succeeds { means(railway, text, "", result) } else { means_no_place(railway, text, "") }
+// A position that names no section is in `row_section`, unless that's empty.
+pub fn read(railway: Railway, text: Str, row_section: Str = "") -> Place {
+  claim if succeeds {
+    means(railway, text, row_section, result)
+  } else {
+    means_no_place(railway, text, row_section)
+  }
 
   // The old module is asked once, so nothing is retried or guessed.
   claim OldModule.read.calls.size == 1
 
-  (number, section) = split(text)
+  (number, own_section) = split(text)
   mileage = read_mileage(number)
+  takes_row_section = own_section is none and row_section != ""
   {
-    match section {
+    match own_section {
       some(name) => locate.in_section(railway, name, mileage)
+      none if takes_row_section => locate.in_section(railway, row_section, mileage)
       none => locate.anywhere(railway, mileage)
     }
   } catch why {
-    fail Refusal { message: "{text.trim()} {explain(railway, why)}" }
+    added = if takes_row_section { " in {row_section}" } else { "" }
+    fail Refusal { message: "{text.trim()}{added} {explain(railway, why)}" }
   }
 }
 

@@ -60,21 +60,24 @@ fn refused(label: Str, reasons: [Text]) -> Entry {
   Entry { verdict: :refused, text: report.entry(label, reasons.map(reason => "REFUSED: {reason}")) }
 }
 
-fn check_job(railway: Railway, label: Str, start: Str, end: Str) -> Entry {
-  claim result.is_for_job(railway, label, start, end, "")
+fn check_job(railway: Railway, label: Str, start: Str, end: Str, section: Str) -> Entry {
+  claim result.is_for_job(railway, label, start, end, section)
 
   // Both ends are tried, so that one run shows everything that needs mending.
   var ends = List<Place>(), reasons = List<Text>()
-  ends.push(position.read(railway, start)) catch refusal { reasons.push(refusal.message) }
-  ends.push(position.read(railway, end)) catch refusal { reasons.push(refusal.message) }
+  ends.push(position.read(railway, start, section)) catch refusal { reasons.push(refusal.message) }
+  ends.push(position.read(railway, end, section)) catch refusal { reasons.push(refusal.message) }
   [from, to] = ends else return refused(label, reasons)
   measured("{label}: {report.span(railway, from, to)}", railway, from, to)
 }
 
-fn check_asset(railway: Railway, label: Str, written: Str) -> Entry {
-  claim result.is_for_asset(railway, label, written, "")
+fn check_asset(railway: Railway, label: Str, written: Str, section: Str) -> Entry {
+  claim result.is_for_asset(railway, label, written, section)
 
-  place = position.read(railway, written) catch refusal { return refused(label, [refusal.message]) }
+  place = position.read(railway, written, section) catch refusal {
+    return refused(label, [refusal.message])
+  }
+
   measured("{label}: {position.write(railway, place)}", railway, railway.start_of(0), place)
 }
 
@@ -84,7 +87,7 @@ fn label(row: sheet.Row, column: Str) -> Text { "{row.cell(column)} (line {row.l
 pub fn works(railway: Railway, text: Str) -> Findings {
   claim if succeeds { result.are_for_works(railway, text) }
 
-  rows = sheet.rows(text, ["job", "from", "to"])
+  rows = sheet.rows(text, ["job", "from", "to"], optional: ["section"])
   var entries = List<Entry>()
   for done, row in take rows {
     invariant entries.size == done
@@ -92,7 +95,9 @@ pub fn works(railway: Railway, text: Str) -> Findings {
     // Each entry so far is for the row at the same index.
     invariant every at, entry in entries { entry.is_for_works_row(railway, text, at) }
 
-    entries.push(check_job(railway, label(row, "job"), row.cell("from"), row.cell("to")))
+    entries.push(
+      check_job(railway, label(row, "job"), row.cell("from"), row.cell("to"), row.cell("section"))
+    )
   }
 
   Findings { entries }
@@ -102,7 +107,7 @@ pub fn works(railway: Railway, text: Str) -> Findings {
 pub fn assets(railway: Railway, text: Str) -> Findings {
   claim if succeeds { result.are_for_assets(railway, text) }
 
-  rows = sheet.rows(text, ["asset", "position"])
+  rows = sheet.rows(text, ["asset", "position"], optional: ["section"])
   var entries = List<Entry>()
   for done, row in take rows {
     invariant entries.size == done
@@ -110,7 +115,9 @@ pub fn assets(railway: Railway, text: Str) -> Findings {
     // Each entry so far is for the row at the same index.
     invariant every at, entry in entries { entry.is_for_assets_row(railway, text, at) }
 
-    entries.push(check_asset(railway, label(row, "asset"), row.cell("position")))
+    entries.push(
+      check_asset(railway, label(row, "asset"), row.cell("position"), row.cell("section"))
+    )
   }
 
   origin = position.write(railway, railway.start_of(0))
