@@ -28,6 +28,8 @@ None.
   ambiguous.
 - When a position takes its row's section, a refusal quotes it with ` in ` and that name after it,
   unless its number is unreadable.
+- A row that contradicts its `section` cell is given that reason alone, even if a number in it is
+  unreadable or a section that it names isn't on the map.
 - The report always names the section that was used.
 - Section names must match exactly, capitals included. Column headings may be in any order or case,
   other columns are ignored, and blank rows are skipped. A column that's used can't appear twice, and

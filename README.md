@@ -23,7 +23,7 @@ mark a row REFUSED if a position is ambiguous, in a gap, off the track or unread
 
 Either file may also have a `section` column. Where its cell is filled, each position in the row that
 names no section is in that one. A position that names its own keeps it, so a job can run from one
-section to another.
+section to another. But if every position in the row names some other section, the row is refused.
 
 The exit code is 0 if every position was placed, 1 if any was refused, 2 for a bad file or command
 line, and 3 if the report couldn't be written. A pipe that's closed early, as by `head`, gives 141.
@@ -90,8 +90,9 @@ These hold for every map and every record, in any run that ends without a crash.
 - If a command is run and exits with 0 or 1, its standard output is the report for the files and
   positions that it was given, and nothing else. `distance` prints none if it refuses a position.
 - `works` and `assets` have an entry for each row that isn't blank, in order. A row is refused just
-  when one of its own positions is. Otherwise its entry has its own places, its new figure and, if
-  the old one differs, that and each adjustment's amount, in the right miles, chains and yards.
+  when one of its own positions is, or its `section` cell is filled and they all name other sections.
+  Otherwise its entry has its own places, its new figure and, if the old one differs, that and each
+  adjustment's amount, in the right miles, chains and yards.
 - `assets` measures from the start of the line, and its first line names that place.
 - A control character in a name or a note is shown as `�`, and the rest of its entry is kept.
 - The counts are those of the entries, and the code is 1 just when something was refused.

@@ -218,7 +218,13 @@ test "works says what the model does" (
       cell = if last is :section { line.cell(beside) } else { "" }
 
       // Names are reused, since nothing says that they can't be.
-      job = Record { name: "Job {at % 3}", from: line.read(from, cell), to: line.read(to, cell) }
+      job = Record {
+        name: "Job {at % 3}",
+        from: line.read(from, cell),
+        to: line.read(to, cell),
+        section: cell,
+      }
+
       rows.push([job.name, job.from.text, job.to.text, line.cell(beside)])
       records.push(job)
     }
@@ -241,7 +247,7 @@ test "assets says what the model does" (
     var records = List<Record>(), rows = List<List<Text>>()
     for at, (written, beside) in assets {
       cell = if last is :section { line.cell(beside) } else { "" }
-      asset = Record { name: "Asset {at % 3}", from, to: line.read(written, cell) }
+      asset = Record { name: "Asset {at % 3}", from, to: line.read(written, cell), section: cell }
       rows.push([asset.name, asset.to.text, line.cell(beside)])
       records.push(asset)
     }

@@ -70,8 +70,9 @@ pub fn Line.cell(self, beside: Beside) -> Text {
   }
 }
 
-// A position's text, with the place that it means or the reason that it's refused.
-pub data Reading { text: Text, place: Place? = none, refusal: Text? = none }
+// A position's text and any section that it names, with the place that it means or the reason that
+// it's refused.
+pub data Reading { text: Text, names: Text? = none, place: Place? = none, refusal: Text? = none }
 
 pub fn Line.read(self, written: Written, cell: Str = "") -> Reading {
   places = samples.every_place(@map)
@@ -83,6 +84,7 @@ pub fn Line.read(self, written: Written, cell: Str = "") -> Reading {
     :bare(number) if cell != "" => Reading {
       ..@read_named(number, cell),
       text: @style.number(number * @times),
+      names: none,
     }
     :bare(number) => @read_bare(number, places.filter(place => place.mileage == number))
     :in_section(number, pick) => @read_named(number, @name(pick))
@@ -91,18 +93,20 @@ pub fn Line.read(self, written: Written, cell: Str = "") -> Reading {
   }
 }
 
-fn refused(text: Str, why: Str) -> Reading { Reading { text, refusal: "{text} {why}" } }
+fn refused(text: Str, why: Str, names: Str? = none) -> Reading {
+  Reading { text, names, refusal: "{text} {why}" }
+}
 
 fn Line.read_named(self, number: Int, name: Str) -> Reading {
   text = "{@style.number(number * @times)} in {name}"
   index = @map.sections.find_where(section => section.name == name)
-    else return refused(text, "names a section that isn't on the map")
+    else return refused(text, "names a section that isn't on the map", name)
 
   section = @map.sections[index]
   place = Place { section: index, mileage: number }
-  if samples.every_place(@map).has(place) { return Reading { text, place } }
+  if samples.every_place(@map).has(place) { return Reading { text, names: name, place } }
   extent = "{@milepost(section.start)} to {@milepost(section.end)}"
-  refused(text, "is outside that section, which runs from {extent}")
+  refused(text, "is outside that section, which runs from {extent}", name)
 }
 
 fn Line.read_bare(self, number: Int, spots: [Place]) -> Reading {
@@ -190,20 +194,26 @@ pub fn Line.figures(self, from: Place, to: Place) -> Text {
 }
 
 // A row of a works file or an asset register. An asset's `from` is the start of the line.
-pub data Record { name: Text, from: Reading, to: Reading }
+pub data Record { name: Text, from: Reading, to: Reading, section: Text }
 
 // The entries and the counts of a report, and whether it has a refusal.
 pub fn Line.report(self, records: [Record], shows_from: Bool) -> (Text, Bool) {
   var text = "", unchanged = 0, changed = 0, refusals = 0
   for row, record in records {
     text.add("{record.name} (line {@style.line_of(row)})")
-    if (record.from.place, record.to.place) is (some(from), some(to)) {
+    positions: List<Reading> = if shows_from { [record.from, record.to] } else { [record.to] }
+    others = positions.filter_map(end => end.names).count(name => name != record.section)
+    if record.section != "" and others == positions.size {
+      text.add("\n  REFUSED: the section column says \"{record.section}\", ")
+      text.add("but no position in the row does\n\n")
+      refusals += 1
+    } else if (record.from.place, record.to.place) is (some(from), some(to)) {
       start = if shows_from { "{@place(from)} to " } else { "" }
       text.add(": {start}{@place(to)}\n{@figures(from, to)}\n")
       yards = measure(@map, from, to).yards
       if yards == (to.mileage - from.mileage).abs() { unchanged += 1 } else { changed += 1 }
     } else {
-      reasons = [record.from, record.to].filter_map(end => end.refusal)
+      reasons = positions.filter_map(end => end.refusal)
       text.add("\n{reasons.map(reason => "  REFUSED: {reason}\n").join("")}\n")
       refusals += 1
     }

@@ -60,8 +60,24 @@ fn refused(label: Str, reasons: [Text]) -> Entry {
   Entry { verdict: :refused, text: report.entry(label, reasons.map(reason => "REFUSED: {reason}")) }
 }
 
+// The reason to refuse a row if its `section` cell is filled, and every position names another.
+fn contradiction(section: Str, positions: [Str]) -> Text? {
+  claim (result is not none)
+    == (section != "" and every written in positions { disagrees(written, section) })
+
+  if section == "" { return none }
+  for written in positions {
+    (_, some(name)) = position.split(written) else return none
+    if name == section { return none }
+  }
+
+  "the section column says \"{section}\", but no position in the row does"
+}
+
 fn check_job(railway: Railway, label: Str, start: Str, end: Str, section: Str) -> Entry {
   claim result.is_for_job(railway, label, start, end, section)
+
+  if contradiction(section, [start, end]) is some(reason) { return refused(label, [reason]) }
 
   // Both ends are tried, so that one run shows everything that needs mending.
   var ends = List<Place>(), reasons = List<Text>()
@@ -74,6 +90,7 @@ fn check_job(railway: Railway, label: Str, start: Str, end: Str, section: Str) -
 fn check_asset(railway: Railway, label: Str, written: Str, section: Str) -> Entry {
   claim result.is_for_asset(railway, label, written, section)
 
+  if contradiction(section, [written]) is some(reason) { return refused(label, [reason]) }
   place = position.read(railway, written, section) catch refusal {
     return refused(label, [refusal.message])
   }

@@ -154,6 +154,59 @@ test "a job's section cell applies to each end that names no section" {
     """
 }
 
+test "a job is refused if neither end is in the section that its row names" {
+  jobs = """
+    job,from,to,section
+    Fence,0m 10ch in Riverside,0m 50ch in Riverside,Quarry
+    Drains,3m 20ch in Riverside,3m 60ch in Cutting,Cutting
+    """
+
+  expect works(valley(), jobs).text() == """
+    Fence (line 2)
+      REFUSED: the section column says "Quarry", but no position in the row does
+
+    Drains (line 3): 3m 20ch in Riverside to 3m 60ch in Cutting
+      34ch (748 yd), was 40ch (880 yd)
+        -6ch  gap: 3m 40ch in Riverside is 3m 46ch in Cutting (curve eased)
+
+    0 unchanged, 1 changed, 1 refused
+
+    """
+}
+
+test "an asset is refused if its position and its row name different sections" {
+  register = """
+    asset,position,section
+    Lamp,0m 30ch in Riverside,Quarry
+    Hut,0m 30ch in Riverside,Riverside
+    """
+
+  expect assets(valley(), register).text() == """
+    Distances are from the start of the line, 0m 00ch in Riverside.
+
+    Lamp (line 2)
+      REFUSED: the section column says "Quarry", but no position in the row does
+
+    Hut (line 3): 0m 30ch in Riverside
+      30ch (660 yd), unchanged
+
+    1 unchanged, 0 changed, 1 refused
+
+    """
+}
+
+test "a row that contradicts itself has that reason alone, whatever else is wrong with it" {
+  start = each("9m in Cutting", "1m 80ch in Cutting", "1m in Tunnel", "1m in quarry")
+  expect works(valley(), "job,from,to,section\nFence,{start},1m in Riverside,Quarry\n").text()
+    == """
+      Fence (line 2)
+        REFUSED: the section column says "Quarry", but no position in the row does
+
+      0 unchanged, 0 changed, 1 refused
+
+      """
+}
+
 test "a section cell doesn't change why a number is unreadable" {
   number = each("", "1m 80ch", "1m in", "in Quarry")
   expect assets(valley(), "asset,position,section\nCrane,{number},Quarry\n").text()

@@ -36,7 +36,13 @@ spec fn Entry.refuses(self, label: [u8]) -> Bool {
   }
 }
 
-// A job is refused if either end has no place, and is otherwise measured between their places.
+// The row's `section` cell is filled, and this position names some other section.
+spec fn disagrees(written: [u8], section: [u8]) -> Bool {
+  section != "" and position.section_part(written) is some(name) and name != section
+}
+
+// A job is refused if both ends disagree with its `section` cell, or either has no place. Otherwise
+// it's measured between their places.
 spec fn Entry.is_for_job(
   self,
   railway: Railway,
@@ -45,7 +51,9 @@ spec fn Entry.is_for_job(
   end: [u8],
   section: [u8],
 ) -> Bool {
-  if @verdict is :refused {
+  if disagrees(start, section) and disagrees(end, section) {
+    @refuses(label)
+  } else if @verdict is :refused {
     @refuses(label)
       and (position.means_no_place(railway, start, section)
         or position.means_no_place(railway, end, section))
@@ -71,7 +79,9 @@ spec fn Entry.is_for_asset(
   written: [u8],
   section: [u8],
 ) -> Bool {
-  if @verdict is :refused {
+  if disagrees(written, section) {
+    @refuses(label)
+  } else if @verdict is :refused {
     @refuses(label) and position.means_no_place(railway, written, section)
   } else {
     origin = start_of_line(railway)
