@@ -14,12 +14,15 @@ BEGIN {
 
   print "job,from,to" > "works.csv"
   print "asset,position" > "assets.csv"
+  print "asset,position,section" > "named.csv"
   for (n = 0; n < 20000; n++) {
     i = n % 997
     print "J" n "," post(start[i] + 40) "," post(start[i + 3] + 40) > "works.csv"
     print "A" n "," post(start[n % 10] + 40) > "assets.csv"
+    print "N" n "," post(start[n % 10] + 1) ",S" (n % 10) > "named.csv"
   }
   print "Repeated," post(start[2] + 1) > "assets.csv"
+  print "Removed," post(start[999] - 1) "," > "named.csv"
 }'
 
 expect_exit() {
@@ -42,6 +45,11 @@ test "$(grep -c '^  3m 00ch (5,280 yd), was ' out)" = 20000
 
 expect_exit 1 assets map.csv assets.csv > out
 test "$(tail -n 1 out)" = '2000 unchanged, 18000 changed, 1 refused'
+
+# Many of these are in repeats, and so need their section column. The last is in the last gap.
+expect_exit 1 assets map.csv named.csv > out
+test "$(tail -n 1 out)" = '2000 unchanged, 18000 changed, 1 refused'
+grep -q ' is in the gap between 1023m 76ch in S998 and 1024m 02ch in S999$' out
 
 # A report that couldn't be written mustn't look like a success.
 if [ -w /dev/full ]; then expect_exit 3 distance map.csv 0m 1m > /dev/full; fi
