@@ -108,7 +108,8 @@ That the C code subtracts correctly, and that any mileage it reads is in range. 
   texts and on random longer ones.
 - That a good file or command line is accepted, what's done with a bad one, exit codes 2 and 3, and
   that nothing crashes.
-- The words that give the reason for an adjustment or a refusal, including the positions in them.
+- The words that give the reason for an adjustment or a refusal, including the positions in them,
+  which gap they name and which sections they offer.
 - Line numbers.
 
 Random maps and records are also written out as CSV, in several styles. Each command's whole output
