@@ -15,6 +15,11 @@ None.
 7. A position is never placed outside the section named for it, by its own words or else by its
    row's `section` cell.
 8. A row with no `section` cell filled is read as if there were no such column.
+9. In a plan, track covered and track not covered add up to the whole railway, to the yard. Every
+   yard is on some job or in just one listed stretch, and never both.
+10. An asset is listed under a job just when it's on that job's track, which is the route between its
+    ends, including both. A break or a junction is one spot, whichever section it's written in.
+11. A refused row adds nothing to any length, stretch or job's list in a plan.
 
 ## Other rules
 - A section includes both of its ends, so both ends of a repeat are ambiguous, and both sides of a
@@ -38,6 +43,13 @@ None.
 - An adjustment corrects the old subtraction, so a gap can add yards and a repeat can take them off.
   That happens only on a route that turns back, as README.md defines it, or that covers no track.
 - A distance whose gaps and repeats cancel out is reported as unchanged, with no explanation.
+- A plan lists a job's assets nearest its `from` first, and then in their file's order. The jobs that
+  it shares track with come in their file's order.
+- A shared stretch runs in the direction of the job that lists it. Its start is written in the section
+  of its first yard, and its end in that of its last.
+- A job whose ends are one spot has the assets at that spot. It covers and shares no track, so it
+  doesn't split a stretch that no job covers. Nor does a junction.
+- `plan` reads the map, then the jobs, then the assets, and names only the first file that's bad.
 - Chains over 79 and yards over 21 are refused, and not carried. The old module reads up to 999999
   miles, and no negative mileage.
 - Files are UTF-8. One that isn't valid CSV gives no report at all.
