@@ -1,6 +1,7 @@
 import ./exports
 import ./railway { Join, Section }
 import ./samples { mileage, place, riverside, valley }
+import ./sheet
 
 test "each job is recalculated, and a refused one doesn't stop the rest" {
   jobs = """

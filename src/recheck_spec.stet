@@ -36,35 +36,11 @@ spec fn Entry.refuses(self, label: [u8]) -> Bool {
   }
 }
 
-// The row's `section` cell is filled, and this position names some other section.
-spec fn disagrees(written: [u8], section: [u8]) -> Bool {
-  section != "" and position.section_part(written) is some(name) and name != section
-}
-
-// A job is refused if both ends disagree with its `section` cell, or either has no place. Otherwise
-// it's measured between their places.
-spec fn Entry.is_for_job(
-  self,
-  railway: Railway,
-  label: [u8],
-  start: [u8],
-  end: [u8],
-  section: [u8],
-) -> Bool {
-  if disagrees(start, section) and disagrees(end, section) {
-    @refuses(label)
-  } else if @verdict is :refused {
-    @refuses(label)
-      and (position.means_no_place(railway, start, section)
-        or position.means_no_place(railway, end, section))
-  } else {
-    any from: Place {
-      any to: Place {
-        position.means(railway, start, section, from)
-          and position.means(railway, end, section, to)
-          and @measures(label + ": " + report.span_text(railway, from, to), railway, from, to)
-      }
-    }
+pub spec fn Entry.is_for_job(self, railway: Railway, job: Job) -> Bool {
+  match job.ends {
+    :refused(_) => @refuses(job.label)
+    :placed(Ends { from, to }) =>
+      @measures(job.label.bytes + ": " + report.span_text(railway, from, to), railway, from, to)
   }
 }
 
@@ -72,56 +48,22 @@ spec fn start_of_line(railway: Railway) -> Place {
   Place { section: 0, mileage: railway.sections[0].start }
 }
 
-spec fn Entry.is_for_asset(
-  self,
-  railway: Railway,
-  label: [u8],
-  written: [u8],
-  section: [u8],
-) -> Bool {
-  if disagrees(written, section) {
-    @refuses(label)
-  } else if @verdict is :refused {
-    @refuses(label) and position.means_no_place(railway, written, section)
-  } else {
-    origin = start_of_line(railway)
-    any place: Place {
-      position.means(railway, written, section, place)
-        and @measures(label + ": " + position.place_text(railway, place), railway, origin, place)
+pub spec fn Entry.is_for_asset(self, railway: Railway, asset: Asset) -> Bool {
+  match asset.place {
+    :refused(_) => @refuses(asset.label)
+    :placed(place) => {
+      heading = asset.label.bytes + ": " + position.place_text(railway, place)
+      @measures(heading, railway, start_of_line(railway), place)
     }
-  }
-}
-
-spec fn label_text(name: [u8], line: Int) -> [u8] { name + " (line " + signed_decimal(line) + ")" }
-
-// The line's number is left open, so it's only tested.
-spec fn Entry.is_for_works_row(self, railway: Railway, text: Str, row: Int) -> Bool {
-  any line: Size {
-    @is_for_job(
-      railway,
-      label_text(sheet.cell_at(text, row, "job"), line),
-      sheet.cell_at(text, row, "from"),
-      sheet.cell_at(text, row, "to"),
-      sheet.cell_at(text, row, "section"),
-    )
   }
 }
 
 // There's an entry for each row of the file, in order, and it's about that row's own positions.
 pub spec fn Findings.are_for_works(self, railway: Railway, text: Str) -> Bool {
-  @title == ""
-    and @entries.size == sheet.row_count(text)
-    and every row, entry in @entries { entry.is_for_works_row(railway, text, row) }
-}
-
-spec fn Entry.is_for_assets_row(self, railway: Railway, text: Str, row: Int) -> Bool {
-  any line: Size {
-    @is_for_asset(
-      railway,
-      label_text(sheet.cell_at(text, row, "asset"), line),
-      sheet.cell_at(text, row, "position"),
-      sheet.cell_at(text, row, "section"),
-    )
+  @title == "" and any jobs: List<Job> {
+    records.are_jobs_in(jobs, railway, text)
+      and @entries.size == jobs.size
+      and every row, entry in @entries { entry.is_for_job(railway, jobs[row]) }
   }
 }
 
@@ -135,7 +77,9 @@ spec fn is_assets_title(title: Str, railway: Railway) -> Bool {
 }
 
 pub spec fn Findings.are_for_assets(self, railway: Railway, text: Str) -> Bool {
-  is_assets_title(@title, railway)
-    and @entries.size == sheet.row_count(text)
-    and every row, entry in @entries { entry.is_for_assets_row(railway, text, row) }
+  is_assets_title(@title, railway) and any assets: List<Asset> {
+    records.are_assets_in(assets, railway, text)
+      and @entries.size == assets.size
+      and every row, entry in @entries { entry.is_for_asset(railway, assets[row]) }
+  }
 }

@@ -1,0 +1,96 @@
+// Reads the railway's records, and places each on the map. A row that's refused doesn't stop the
+// rest.
+part records_spec
+
+import ./position
+import ./railway { Place, Railway }
+import ./sheet
+
+pub type Reasons = List<Text> where it.size > 0
+
+// A refused row has no place, so nothing can be measured from it.
+pub type Placing<T> = placed(T) | refused(Reasons)
+
+pub data Ends { from: Place, to: Place }
+
+// A label is a row's name and its line, as in "Drains (line 2)".
+pub data Job { label: Text, ends: Placing<Ends> }
+pub data Asset { label: Text, place: Placing<Place> }
+
+// The reason to refuse a row if its `section` cell is filled, and every position names another.
+fn contradiction(section: Str, positions: [Str]) -> Text? {
+  claim (result is not none)
+    == (section != "" and every written in positions { disagrees(written, section) })
+
+  if section == "" { return none }
+  for written in positions {
+    (_, some(name)) = position.split(written) else return none
+    if name == section { return none }
+  }
+
+  "the section column says \"{section}\", but no position in the row does"
+}
+
+fn place_job(railway: Railway, start: Str, end: Str, section: Str) -> Placing<Ends> {
+  claim places_job(result, railway, start, end, section)
+
+  if contradiction(section, [start, end]) is some(reason) { return :refused([reason]) }
+
+  // Both ends are tried, so that one run shows everything that needs mending.
+  var ends = List<Place>(), reasons = List<Text>()
+  ends.push(position.read(railway, start, section)) catch refusal { reasons.push(refusal.message) }
+  ends.push(position.read(railway, end, section)) catch refusal { reasons.push(refusal.message) }
+  [from, to] = ends else return :refused(reasons)
+  :placed(Ends { from, to })
+}
+
+fn place_asset(railway: Railway, written: Str, section: Str) -> Placing<Place> {
+  claim places_asset(result, railway, written, section)
+
+  if contradiction(section, [written]) is some(reason) { return :refused([reason]) }
+  place = position.read(railway, written, section) catch refusal {
+    return :refused([refusal.message])
+  }
+
+  :placed(place)
+}
+
+fn label(row: sheet.Row, column: Str) -> Text { "{row.cell(column)} (line {row.line})" }
+
+// Reads a sheet of maintenance work.
+pub fn jobs(railway: Railway, text: Str) -> List<Job> {
+  claim if succeeds { are_jobs_in(result, railway, text) }
+
+  rows = sheet.rows(text, ["job", "from", "to"], optional: ["section"])
+  var found = List<Job>()
+  for done, row in take rows {
+    invariant found.size == done
+
+    // Each job so far is for the row at the same index.
+    invariant every at, job in found { job.is_for_row(railway, text, at) }
+
+    ends = place_job(railway, row.cell("from"), row.cell("to"), row.cell("section"))
+    found.push(Job { label: label(row, "job"), ends })
+  }
+
+  found
+}
+
+// Reads a register of assets.
+pub fn assets(railway: Railway, text: Str) -> List<Asset> {
+  claim if succeeds { are_assets_in(result, railway, text) }
+
+  rows = sheet.rows(text, ["asset", "position"], optional: ["section"])
+  var found = List<Asset>()
+  for done, row in take rows {
+    invariant found.size == done
+
+    // Each asset so far is for the row at the same index.
+    invariant every at, asset in found { asset.is_for_row(railway, text, at) }
+
+    place = place_asset(railway, row.cell("position"), row.cell("section"))
+    found.push(Asset { label: label(row, "asset"), place })
+  }
+
+  found
+}
