@@ -1,15 +1,19 @@
 // chainage distance MAP FROM TO
 // chainage works MAP WORKS
 // chainage assets MAP ASSETS
+// chainage plan MAP WORKS ASSETS
 part main_spec
 
 import cli
 import io
 import system
 import ./map_file
+import ./plan { Plan }
+import ./plan_report
 import ./position
 import ./railway { Place, Railway }
 import ./recheck { Findings }
+import ./records { Asset, Job }
 import ./report
 import ./sheet
 
@@ -17,8 +21,9 @@ import ./sheet
 // as "5m 10ch", or with its section, as "5m 10ch in Cutting".
 type Command =
   | distance(map: cli.File, from: Text, to: Text)  // measure the track between two positions
-  | works(map: cli.File, works: cli.File)          // recalculate the length of each job
-  | assets(map: cli.File, assets: cli.File)        // check the position of each asset
+  | works(map: cli.File, works: cli.File)  // recalculate the length of each job
+  | assets(map: cli.File, assets: cli.File)  // check the position of each asset
+  | plan(map: cli.File, works: cli.File, assets: cli.File)  // plan the season's work by the map
 
 Command is cli.Cli
 
@@ -75,6 +80,30 @@ fn recheck_assets(railway: Railway, file: cli.File) -> Findings {
   with_sheet(file, text => recheck.assets(railway, text))
 }
 
+fn read_jobs(railway: Railway, file: cli.File) -> List<Job> {
+  claim if succeeds {
+    any io.read_text(path, _) returned text {
+      path == file.path() and records.are_jobs_in(result, railway, text)
+    }
+  }
+
+  claim if fails Failure(failure) { failure.outcome is :bad_file }
+
+  with_sheet(file, text => records.jobs(railway, text))
+}
+
+fn read_assets(railway: Railway, file: cli.File) -> List<Asset> {
+  claim if succeeds {
+    any io.read_text(path, _) returned text {
+      path == file.path() and records.are_assets_in(result, railway, text)
+    }
+  }
+
+  claim if fails Failure(failure) { failure.outcome is :bad_file }
+
+  with_sheet(file, text => records.assets(railway, text))
+}
+
 fn print(text: Str) {
   claim if succeeds { io.printed() == text.bytes }
   claim if fails Failure(failure) { failure.outcome is :output_lost }
@@ -113,6 +142,18 @@ fn print_findings(findings: Findings) -> Outcome {
   if findings.has_refusals() { :refused } else { :all_placed }
 }
 
+fn print_plan(railway: Railway, works: cli.File, assets: cli.File) -> Outcome {
+  claim if succeeds {
+    result.exit_code <= 1 and printed_plan(railway, works, assets, result.exit_code)
+  }
+
+  claim if fails Failure(failure) { failure.outcome.exit_code > 1 }
+
+  season = plan.make(railway, read_jobs(railway, works), read_assets(railway, assets))
+  print(plan_report.text(railway, season))
+  if season.refused_rows > 0 { :refused } else { :all_placed }
+}
+
 fn run(command: Command) -> Outcome {
   claim if succeeds { is_answered(command, result.exit_code) }
   claim if fails Failure(failure) {
@@ -123,6 +164,7 @@ fn run(command: Command) -> Outcome {
     :distance(map, from, to) => measure_one(read_map(map), from, to)
     :works(map, works) => print_findings(recheck_works(read_map(map), works))
     :assets(map, assets) => print_findings(recheck_assets(read_map(map), assets))
+    :plan(map, works, assets) => print_plan(read_map(map), works, assets)
   }
 }
 

@@ -173,7 +173,42 @@ test "a map that can't be used stops the run" with scenarios {
 
 test "a wrong command line exits with 2" with scenarios {
   with_samples(() => {
-    expect run_command(each("", "distance map.csv 1m", "measure")).exit_code == 2
+    expect run_command(each("", "distance map.csv 1m", "plan map.csv map.csv", "measure")).exit_code
+      == 2
+  })
+}
+
+fn run_plan(works: Str, assets: Str) -> CommandResult {
+  write_file("works.csv", works)
+  write_file("assets.csv", assets)
+  run_command("plan map.csv works.csv assets.csv")
+}
+
+test "plan exits with 1 only if a row in either file was refused" with scenarios {
+  with_samples(() => {
+    (end, bad_jobs) = each(("4m", 0), ("5m", 1))
+    (place, bad_assets) = each(("2m", 0), ("9m", 1))
+    ran = run_plan("job,from,to\nDrains,3m,{end}\n", "asset,position\nHut,{place}\n")
+    expect ran.exit_code == max(bad_jobs, bad_assets)
+    expect ran.stdout.ends_with("Rows refused and left out: {bad_jobs + bad_assets}\n")
+  })
+}
+
+test "plan gives no report if any file is bad, and names the first" with scenarios {
+  with_samples(() => {
+    (jobs, bad_assets) = ("job,from,to\nDrains,3m 20ch,3m 60ch\n", "asset,place\nCulvert,3m 30ch\n")
+    expect run_plan(jobs, bad_assets)
+      == failed(2, `assets.csv: line 1: there's no "position" column`)
+    expect run_plan("job,from\n", each(bad_assets, "asset,position\n"))
+      == failed(2, `works.csv: line 1: there's no "to" column`)
+    expect run_command("plan none.csv works.csv assets.csv")
+      == failed(2, `"none.csv": no such file or folder`)
+  })
+}
+
+test "help lists plan" with scenarios {
+  with_samples(() => {
+    expect run_command("--help").stdout.contains("  plan MAP WORKS ASSETS  ")
   })
 }
 

@@ -19,8 +19,22 @@ spec fn printed_findings(findings: Findings, exit_code: u8) -> Bool {
   io.printed() == findings.report_text() and (exit_code == 1) == (findings.total(:refused) > 0)
 }
 
+spec fn printed_plan(railway: Railway, works: cli.File, assets: cli.File, exit_code: u8) -> Bool {
+  any plan_report.text(shown, season) returned text {
+    shown == railway
+      and (any read_jobs(used, file) returned jobs {
+        used == railway and file == works and jobs == season.jobs
+      })
+      and (any read_assets(used, file) returned register {
+        used == railway and file == assets and register == season.assets
+      })
+      and io.printed() == text.bytes
+      and (exit_code == 1) == (season.refused_rows > 0)
+  }
+}
+
 // The files that the command names were read, and the answer for them is all that was printed. The
-// claims of the three functions that read them say what each returns.
+// claims of the functions that read them say what each returns.
 spec fn is_answered(command: Command, exit_code: u8) -> Bool {
   any read_map(file) returned railway {
     match command {
@@ -31,6 +45,7 @@ spec fn is_answered(command: Command, exit_code: u8) -> Bool {
       :assets(map, assets) => file == map and any recheck_assets(used, records) returned findings {
         used == railway and records == assets and printed_findings(findings, exit_code)
       }
+      :plan(map, works, assets) => file == map and printed_plan(railway, works, assets, exit_code)
     }
   }
 }

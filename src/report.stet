@@ -94,7 +94,7 @@ pub fn figures(railway: Railway, measured: Measurement) -> List<Text> {
   lines
 }
 
-fn length(yards: Int) -> Text { "{notation.length(yards)} ({yards.with_commas()} yd)" }
+pub fn length(yards: Int) -> Text { "{notation.length(yards)} ({yards.with_commas()} yd)" }
 
 fn signed(yards: Int) -> Text {
   "{if yards < 0 { "-" } else { "+" }}{notation.length(yards.abs())}"

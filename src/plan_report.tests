@@ -1,0 +1,44 @@
+import ./records
+import ./samples { valley }
+
+fn planned(works: Str, assets: Str) -> Text {
+  map = valley()
+  text(map, plan.make(map, records.jobs(map, works), records.assets(map, assets)))
+}
+
+test "a refused row has its entry, and adds nothing" {
+  works = """
+    job,from,to,section
+    Trees,4m 60ch,5m 10ch,
+    Drains,4m 50ch,4m 70ch,
+    Fence,4m 55ch in Cutting,4m 65ch in Cutting,Quarry
+    """
+
+  assets = """
+    asset,position,section
+    Old hut,3m 43ch,
+    Gate,4m 60ch,
+    Lamp,4m 62ch,Quarry
+    """
+
+  expect planned(works, assets) == """
+    Trees (line 2)
+      REFUSED: 5m 10ch is ambiguous: add "in Cutting" or "in Deviation"
+
+    Drains (line 3): 4m 50ch in Cutting to 4m 70ch in Cutting
+      20ch (440 yd), unchanged
+
+    Fence (line 4)
+      REFUSED: the section column says "Quarry", but no position in the row does
+
+    Asset Old hut (line 2)
+      REFUSED: 3m 43ch is in the gap between 3m 40ch in Riverside and 3m 46ch in Cutting
+
+    Asset Lamp (line 4)
+      REFUSED: 4m 62ch in Quarry is outside that section, which runs from 0m 00ch to 1m 30ch
+
+    Jobs added up: 20ch (440 yd)
+    Rows refused and left out: 4
+
+    """
+}
