@@ -151,7 +151,7 @@ fn print_plan(railway: Railway, works: cli.File, assets: cli.File) -> Outcome {
 
   season = plan.make(railway, read_jobs(railway, works), read_assets(railway, assets))
   print(plan_report.text(railway, season))
-  if season.refused_rows > 0 { :refused } else { :all_placed }
+  if season.totals.refused_rows > 0 { :refused } else { :all_placed }
 }
 
 fn run(command: Command) -> Outcome {

@@ -29,7 +29,7 @@ spec fn printed_plan(railway: Railway, works: cli.File, assets: cli.File, exit_c
         used == railway and file == assets and register == season.assets
       })
       and io.printed() == text.bytes
-      and (exit_code == 1) == (season.refused_rows > 0)
+      and (exit_code == 1) == (season.totals.refused_rows > 0)
   }
 }
 

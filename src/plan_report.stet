@@ -1,8 +1,9 @@
 // Puts a plan into words.
-import ./plan { Plan }
+import ./plan { Plan, Totals }
 import ./railway { Railway }
 import ./recheck
 import ./report
+import ./route { Leg }
 
 pub fn text(railway: Railway, plan: Plan) -> Text {
   var out = ""
@@ -13,14 +14,25 @@ pub fn text(railway: Railway, plan: Plan) -> Text {
     }
   }
 
-  out.add(totals(plan))
+  if not plan.uncovered.is_empty() {
+    lines = plan.uncovered.map(stretch => stretch_line(railway, stretch))
+    out.add("{report.entry("No job covers:", lines)}\n")
+  }
+
+  out.add(totals_lines(plan.totals))
   out
 }
 
-fn totals(plan: Plan) -> Text {
+fn stretch_line(railway: Railway, stretch: Leg) -> Text {
+  "{report.span(railway, stretch.first(), stretch.last())}: {report.length(stretch.yards())}"
+}
+
+fn totals_lines(totals: Totals) -> Text {
   """
-    Jobs added up: {report.length(plan.yards_added_up)}
-    Rows refused and left out: {plan.refused_rows}
+    Jobs added up: {report.length(totals.added_up)}
+    Track covered: {report.length(totals.covered)}
+    Track not covered: {report.length(totals.not_covered)}
+    Rows refused and left out: {totals.refused_rows}
 
     """
 }

@@ -37,8 +37,37 @@ test "a refused row has its entry, and adds nothing" {
     Asset Lamp (line 4)
       REFUSED: 4m 62ch in Quarry is outside that section, which runs from 0m 00ch to 1m 30ch
 
+    No job covers:
+      0m 00ch in Riverside to 3m 40ch in Riverside: 3m 40ch (6,160 yd)
+      3m 46ch in Cutting to 4m 50ch in Cutting: 1m 04ch (1,848 yd)
+      4m 70ch in Cutting to 5m 20ch in Cutting: 30ch (660 yd)
+      5m 00ch in Deviation to 8m 00ch in Deviation: 3m 00ch (5,280 yd)
+      0m 00ch in Quarry to 1m 30ch in Quarry: 1m 30ch (2,420 yd)
+
     Jobs added up: 20ch (440 yd)
+    Track covered: 20ch (440 yd)
+    Track not covered: 9m 24ch (16,368 yd)
     Rows refused and left out: 4
+
+    """
+}
+
+test "with no jobs, each section is one stretch, whatever junctions it has" {
+  works = "job,from,to\n"
+
+  assets = "asset,position\nWater tower,2m 15ch\n"
+
+  expect planned(works, assets) == """
+    No job covers:
+      0m 00ch in Riverside to 3m 40ch in Riverside: 3m 40ch (6,160 yd)
+      3m 46ch in Cutting to 5m 20ch in Cutting: 1m 54ch (2,948 yd)
+      5m 00ch in Deviation to 8m 00ch in Deviation: 3m 00ch (5,280 yd)
+      0m 00ch in Quarry to 1m 30ch in Quarry: 1m 30ch (2,420 yd)
+
+    Jobs added up: 0ch (0 yd)
+    Track covered: 0ch (0 yd)
+    Track not covered: 9m 44ch (16,808 yd)
+    Rows refused and left out: 0
 
     """
 }

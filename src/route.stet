@@ -9,6 +9,8 @@ pub data Leg { section: Size, from: Mileage, to: Mileage }
 
 pub fn Leg.first(self) -> Place { Place { section: @section, mileage: @from } }
 pub fn Leg.last(self) -> Place { Place { section: @section, mileage: @to } }
+pub fn Leg.low(self) -> Mileage { min(@from, @to) }
+pub fn Leg.high(self) -> Mileage { max(@from, @to) }
 pub fn Leg.yards(self) -> Int { (@to - @from).abs() }
 
 pub spec fn Leg.passes(self, place: Place) -> Bool {
