@@ -1,15 +1,30 @@
 // Sets the season's jobs against the map, the assets and each other.
 import ./coverage
-import ./railway { Railway }
+import ./railway { Place, Railway }
+import ./reach
 import ./records { Asset, Ends, Job }
 import ./route { Leg }
 
+// An asset that's on a job, `yards` from the job's start. `asset` is an index into Plan.assets.
+pub data Stop { asset: Size, place: Place, yards: Int }
+
+// What's listed under a job.
+pub data Briefing { stops: List<Stop> }
+
 pub data Totals { added_up: Int, covered: Int, not_covered: Int, refused_rows: Int }
 
-pub data Plan { jobs: List<Job>, assets: List<Asset>, uncovered: List<Leg>, totals: Totals }
+// Each job's briefing is at the same index.
+pub data Plan {
+  jobs: List<Job>,
+  assets: List<Asset>,
+  briefings: List<Briefing>,
+  uncovered: List<Leg>,
+  totals: Totals,
+}
 
 pub fn make(railway: Railway, take jobs: List<Job>, take assets: List<Asset>) -> Plan {
   tracks = jobs.map(job => track_of(railway, job))
+  briefings = jobs.map(job => Briefing { stops: stops_on(railway, job, assets) })
   uncovered = coverage.uncovered(railway, tracks.flat_map(legs => legs))
   not_covered = yards_in(uncovered)
   totals = Totals {
@@ -20,7 +35,7 @@ pub fn make(railway: Railway, take jobs: List<Job>, take assets: List<Asset>) ->
       + assets.count(asset => asset.place is :refused(_)),
   }
 
-  Plan { jobs, assets, uncovered, totals }
+  Plan { jobs, assets, briefings, uncovered, totals }
 }
 
 fn yards_in(legs: [Leg]) -> Int { legs.sum(leg => leg.yards()) }
@@ -31,4 +46,19 @@ fn track_of(railway: Railway, job: Job) -> List<Leg> {
     :refused(_) => []
     :placed(Ends { from, to }) => route.find(railway, from, to).legs
   }
+}
+
+// Nearest first, and then in the file's order.
+fn stops_on(railway: Railway, job: Job, assets: [Asset]) -> List<Stop> {
+  :placed(Ends { from, to }) = job.ends else return []
+  reached = reach.between(railway, from, to)
+  var stops = List<Stop>()
+  for index, asset in assets {
+    if asset.place is :placed(place) and reached.has(railway, place) {
+      stops.push(Stop { asset: index, place, yards: route.distance(railway, from, place) })
+    }
+  }
+
+  stops.sort_by_int(stop => stop.yards)
+  stops
 }

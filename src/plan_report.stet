@@ -1,5 +1,6 @@
 // Puts a plan into words.
-import ./plan { Plan, Totals }
+import ./plan { Plan, Stop, Totals }
+import ./position
 import ./railway { Railway }
 import ./recheck
 import ./report
@@ -7,7 +8,11 @@ import ./route { Leg }
 
 pub fn text(railway: Railway, plan: Plan) -> Text {
   var out = ""
-  for job in plan.jobs { out.add("{recheck.check_job(railway, job).text}\n") }
+  for at, job in plan.jobs {
+    lines = plan.briefings[at].stops.map(stop => stop_line(railway, plan, stop))
+    out.add("{recheck.check_job(railway, job).text}{report.indented(lines)}\n")
+  }
+
   for asset in plan.assets {
     if asset.place is :refused(_) {
       out.add("Asset {recheck.check_asset(railway, asset).text}\n")
@@ -21,6 +26,11 @@ pub fn text(railway: Railway, plan: Plan) -> Text {
 
   out.add(totals_lines(plan.totals))
   out
+}
+
+fn stop_line(railway: Railway, plan: Plan, stop: Stop) -> Text {
+  label = plan.assets[stop.asset].label
+  "at {report.length(stop.yards)}: {label}, {position.write(railway, stop.place)}"
 }
 
 fn stretch_line(railway: Railway, stretch: Leg) -> Text {

@@ -27,6 +27,7 @@ test "a refused row has its entry, and adds nothing" {
 
     Drains (line 3): 4m 50ch in Cutting to 4m 70ch in Cutting
       20ch (440 yd), unchanged
+      at 10ch (220 yd): Gate (line 3), 4m 60ch in Cutting
 
     Fence (line 4)
       REFUSED: the section column says "Quarry", but no position in the row does
@@ -70,4 +71,25 @@ test "with no jobs, each section is one stretch, whatever junctions it has" {
     Rows refused and left out: 0
 
     """
+}
+
+test "a job that ends at a break has the assets on both sides of it, but none beyond" {
+  assets = """
+    asset,position
+    Plate,3m 46ch
+    Beyond,3m 46ch 1yd
+    Post,3m 40ch
+    Behind,3m 29ch 21yd
+    Culvert,3m 30ch
+    """
+
+  expect planned("job,from,to\nDrains,3m 30ch,3m 40ch\n", assets).starts_with("""
+    Drains (line 2): 3m 30ch in Riverside to 3m 40ch in Riverside
+      10ch (220 yd), unchanged
+      at 0ch (0 yd): Culvert (line 6), 3m 30ch in Riverside
+      at 10ch (220 yd): Plate (line 2), 3m 46ch in Cutting
+      at 10ch (220 yd): Post (line 4), 3m 40ch in Riverside
+
+    No job covers:
+    """)
 }

@@ -55,7 +55,15 @@ pub fn entry(heading: Str, details: [Text]) -> Text {
       + "\n"
       + details.flat_map(detail => "  ".bytes + printf.replace_control_chars(detail) + "\n")
 
-  var text = "{printf.replace_control_chars(heading)}\n"
+  "{printf.replace_control_chars(heading)}\n{indented(details)}"
+}
+
+// The lines below an entry's heading.
+pub fn indented(details: [Text]) -> Text {
+  claim result
+    == details.flat_map(detail => "  ".bytes + printf.replace_control_chars(detail) + "\n")
+
+  var text = ""
   for detail in details { text.add("  {printf.replace_control_chars(detail)}\n") }
   text
 }
