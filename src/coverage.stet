@@ -27,3 +27,18 @@ fn uncovered_in(railway: Railway, section: Size, legs: [Leg]) -> List<Leg> {
   if reached < end { stretches.push(Leg { section, from: reached, to: end }) }
   stretches
 }
+
+// The parts of `mine` that `theirs` covers too, in the order and direction of `mine`. Each is a
+// route's legs, so it's never in a section twice.
+pub fn in_common(mine: [Leg], theirs: [Leg]) -> List<Leg> {
+  var parts = List<Leg>()
+  for leg in mine {
+    other = theirs.first_where(other => other.section == leg.section) else continue
+    (low, high) = (max(leg.low(), other.low()), min(leg.high(), other.high()))
+    if low >= high { continue }
+    (from, to) = if leg.from < leg.to { (low, high) } else { (high, low) }
+    parts.push(Leg { section: leg.section, from, to })
+  }
+
+  parts
+}

@@ -17,3 +17,12 @@ test "a leg with no length doesn't split a stretch" {
 
 expect left_by([]) == [leg(10, 90)]
 expect left_by([leg(90, 10)]).is_empty()
+
+test "legs have track in common only if they share a yard" {
+  expect in_common([leg(20, 40)], [leg(50, 39)]) == [leg(39, 40)]
+  expect in_common([leg(40, 20)], [leg(25, 30)]) == [leg(30, 25)]
+  expect in_common(
+    [leg(20, 40)],
+    [each(leg(40, 50), leg(30, 30), Leg { ..leg(20, 40), section: 1 })],
+  ).is_empty()
+}

@@ -8,8 +8,11 @@ import ./route { Leg }
 // An asset that's on a job, `yards` from the job's start. `asset` is an index into Plan.assets.
 pub data Stop { asset: Size, place: Place, yards: Int }
 
+// The track that a job has in common with another. `job` is an index into Plan.jobs.
+pub data Share { job: Size, from: Place, to: Place, yards: Int }
+
 // What's listed under a job.
-pub data Briefing { stops: List<Stop> }
+pub data Briefing { stops: List<Stop>, shares: List<Share> }
 
 pub data Totals { added_up: Int, covered: Int, not_covered: Int, refused_rows: Int }
 
@@ -24,7 +27,10 @@ pub data Plan {
 
 pub fn make(railway: Railway, take jobs: List<Job>, take assets: List<Asset>) -> Plan {
   tracks = jobs.map(job => track_of(railway, job))
-  briefings = jobs.map(job => Briefing { stops: stops_on(railway, job, assets) })
+  briefings = List.filled_by(jobs.size, at => {
+    Briefing { stops: stops_on(railway, jobs[at], assets), shares: shares_of(tracks, at) }
+  })
+
   uncovered = coverage.uncovered(railway, tracks.flat_map(legs => legs))
   not_covered = yards_in(uncovered)
   totals = Totals {
@@ -61,4 +67,17 @@ fn stops_on(railway: Railway, job: Job, assets: [Asset]) -> List<Stop> {
 
   stops.sort_by_int(stop => stop.yards)
   stops
+}
+
+fn shares_of(tracks: [List<Leg>], job: Size) -> List<Share> {
+  var shares = List<Share>()
+  for other, legs in tracks {
+    if other == job { continue }
+    parts = coverage.in_common(tracks[job], legs)
+    if parts.is_empty() { continue }
+    (from, to) = (parts[0].first(), parts[parts.size - 1].last())
+    shares.push(Share { job: other, from, to, yards: yards_in(parts) })
+  }
+
+  shares
 }

@@ -1,5 +1,5 @@
 // Puts a plan into words.
-import ./plan { Plan, Stop, Totals }
+import ./plan { Plan, Share, Stop, Totals }
 import ./position
 import ./railway { Railway }
 import ./recheck
@@ -9,7 +9,9 @@ import ./route { Leg }
 pub fn text(railway: Railway, plan: Plan) -> Text {
   var out = ""
   for at, job in plan.jobs {
-    lines = plan.briefings[at].stops.map(stop => stop_line(railway, plan, stop))
+    briefing = plan.briefings[at]
+    lines = briefing.stops.map(stop => stop_line(railway, plan, stop))
+      + briefing.shares.map(share => share_line(railway, plan, share))
     out.add("{recheck.check_job(railway, job).text}{report.indented(lines)}\n")
   }
 
@@ -31,6 +33,11 @@ pub fn text(railway: Railway, plan: Plan) -> Text {
 fn stop_line(railway: Railway, plan: Plan, stop: Stop) -> Text {
   label = plan.assets[stop.asset].label
   "at {report.length(stop.yards)}: {label}, {position.write(railway, stop.place)}"
+}
+
+fn share_line(railway: Railway, plan: Plan, share: Share) -> Text {
+  label = plan.jobs[share.job].label
+  "shares {report.length(share.yards)} with {label}: {report.span(railway, share.from, share.to)}"
 }
 
 fn stretch_line(railway: Railway, stretch: Leg) -> Text {
