@@ -2,6 +2,7 @@
 import server/scenarios { CommandResult, run_command, write_file }
 import ./exports { Style }
 import ./model { Beside, Line, Reading, Record, Written }
+import ./plan_model
 import ./samples { Scale, SectionPlan }
 
 const valley_map: [u8] = embed "../sample/map.csv"
@@ -242,30 +243,48 @@ test "distance says what the model does" (drawn: Drawn, pairs: [(Written, Writte
 // Under any other heading, a section's name is ignored.
 type LastColumn = section | district
 
+fn write_works(line: Line, last: LastColumn, jobs: [(Written, Written, Beside)]) -> List<Record> {
+  var written = List<Record>(), rows = List<List<Text>>()
+  for at, (from, to, beside) in jobs {
+    cell = if last is :section { line.cell(beside) } else { "" }
+
+    // Names are reused, since nothing says that they can't be.
+    job = Record {
+      name: "Job {at % 3}",
+      from: line.read(from, cell),
+      to: line.read(to, cell),
+      section: cell,
+    }
+
+    rows.push([job.name, job.from.text, job.to.text, line.cell(beside)])
+    written.push(job)
+  }
+
+  write_file("works.csv", line.style.sheet(["job", "from", "to", last.name], rows))
+  written
+}
+
+fn write_assets(line: Line, last: LastColumn, assets: [(Written, Beside)]) -> List<Record> {
+  from = Reading { text: "", place: samples.every_place(line.map)[0] }
+  var written = List<Record>(), rows = List<List<Text>>()
+  for at, (place, beside) in assets {
+    cell = if last is :section { line.cell(beside) } else { "" }
+    asset = Record { name: "Asset {at % 3}", from, to: line.read(place, cell), section: cell }
+    rows.push([asset.name, asset.to.text, line.cell(beside)])
+    written.push(asset)
+  }
+
+  write_file("assets.csv", line.style.sheet(["asset", "position", last.name], rows))
+  written
+}
+
 test "works says what the model does" (
   drawn: Drawn,
   last: LastColumn,
   jobs: List<(Written, Written, Beside)>,
 ) with scenarios {
   with_drawn_map(drawn, line => {
-    var records = List<Record>(), rows = List<List<Text>>()
-    for at, (from, to, beside) in jobs {
-      cell = if last is :section { line.cell(beside) } else { "" }
-
-      // Names are reused, since nothing says that they can't be.
-      job = Record {
-        name: "Job {at % 3}",
-        from: line.read(from, cell),
-        to: line.read(to, cell),
-        section: cell,
-      }
-
-      rows.push([job.name, job.from.text, job.to.text, line.cell(beside)])
-      records.push(job)
-    }
-
-    write_file("works.csv", line.style.sheet(["job", "from", "to", last.name], rows))
-    (stdout, has_refusal) = line.report(records, shows_from: true)
+    (stdout, has_refusal) = line.report(write_works(line, last, jobs), shows_from: true)
     expect run_command("works map.csv works.csv")
       == CommandResult { stdout, exit_code: if has_refusal { 1 } else { 0 } }
   })
@@ -278,20 +297,30 @@ test "assets says what the model does" (
 ) with scenarios {
   with_drawn_map(drawn, line => {
     origin = samples.every_place(line.map)[0]
-    from = Reading { text: "", place: origin }
-    var records = List<Record>(), rows = List<List<Text>>()
-    for at, (written, beside) in assets {
-      cell = if last is :section { line.cell(beside) } else { "" }
-      asset = Record { name: "Asset {at % 3}", from, to: line.read(written, cell), section: cell }
-      rows.push([asset.name, asset.to.text, line.cell(beside)])
-      records.push(asset)
-    }
-
-    write_file("assets.csv", line.style.sheet(["asset", "position", last.name], rows))
-    (entries, has_refusal) = line.report(records, shows_from: false)
+    (entries, has_refusal) = line.report(write_assets(line, last, assets), shows_from: false)
     expect run_command("assets map.csv assets.csv") == CommandResult {
       stdout: "Distances are from the start of the line, {line.place(origin)}.\n\n{entries}",
       exit_code: if has_refusal { 1 } else { 0 },
     }
+  })
+}
+
+// Most drawn rows are refused, so each file also gets some that are on the track.
+test "plan says what the model does" (
+  drawn: Drawn,
+  last: LastColumn,
+  jobs: List<(Written, Written, Beside)>,
+  good_jobs: List<(u8, u8)>,
+  assets: List<(Written, Beside)>,
+  good_assets: List<u8>,
+) with scenarios {
+  with_drawn_map(drawn, line => {
+    all_jobs = jobs
+      + good_jobs.map(((from, to)) => (Written.on_track(from), Written.on_track(to), Beside.empty))
+    all_assets = assets + good_assets.map(pick => (Written.on_track(pick), Beside.empty))
+    (works, register) = (write_works(line, last, all_jobs), write_assets(line, last, all_assets))
+    (stdout, has_refusal) = plan_model.report(line, works, register)
+    expect run_command("plan map.csv works.csv assets.csv")
+      == CommandResult { stdout, exit_code: if has_refusal { 1 } else { 0 } }
   })
 }

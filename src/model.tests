@@ -145,7 +145,7 @@ fn Line.amount(self, small_yards: Int, shows_zero_miles: Bool = false) -> Text {
 
 fn Line.milepost(self, number: Int) -> Text { @amount(number, shows_zero_miles: true) }
 
-fn Line.length(self, yards: Int) -> Text {
+pub fn Line.length(self, yards: Int) -> Text {
   "{@amount(yards)} ({(yards * @times).with_commas()} yd)"
 }
 
@@ -196,25 +196,51 @@ pub fn Line.figures(self, from: Place, to: Place) -> Text {
 // A row of a works file or an asset register. An asset's `from` is the start of the line.
 pub data Record { name: Text, from: Reading, to: Reading, section: Text }
 
+fn Record.positions(self, shows_from: Bool) -> List<Reading> {
+  if shows_from { [@from, @to] } else { [@to] }
+}
+
+fn Record.is_contradicted(self, shows_from: Bool) -> Bool {
+  positions = @positions(shows_from)
+  others = positions.filter_map(end => end.names).count(name => name != @section)
+  @section != "" and others == positions.size
+}
+
+// This is none if the row is refused.
+pub fn Record.ends(self, shows_from: Bool) -> (Place, Place)? {
+  if @is_contradicted(shows_from) { return none }
+  (try @from.place, try @to.place)
+}
+
+pub fn Line.label(self, row: Int, record: Record) -> Text {
+  "{record.name} (line {@style.line_of(row)})"
+}
+
+pub fn Line.entry(self, row: Int, record: Record, shows_from: Bool) -> Text {
+  label = @label(row, record)
+  if record.ends(shows_from) is some((from, to)) {
+    start = if shows_from { "{@place(from)} to " } else { "" }
+    return "{label}: {start}{@place(to)}\n{@figures(from, to)}"
+  }
+
+  reasons: List<Text> = if record.is_contradicted(shows_from) {
+    ["the section column says \"{record.section}\", but no position in the row does"]
+  } else {
+    record.positions(shows_from).filter_map(end => end.refusal)
+  }
+
+  "{label}\n{reasons.map(reason => "  REFUSED: {reason}\n").join("")}"
+}
+
 // The entries and the counts of a report, and whether it has a refusal.
 pub fn Line.report(self, records: [Record], shows_from: Bool) -> (Text, Bool) {
   var text = "", unchanged = 0, changed = 0, refusals = 0
   for row, record in records {
-    text.add("{record.name} (line {@style.line_of(row)})")
-    positions: List<Reading> = if shows_from { [record.from, record.to] } else { [record.to] }
-    others = positions.filter_map(end => end.names).count(name => name != record.section)
-    if record.section != "" and others == positions.size {
-      text.add("\n  REFUSED: the section column says \"{record.section}\", ")
-      text.add("but no position in the row does\n\n")
-      refusals += 1
-    } else if (record.from.place, record.to.place) is (some(from), some(to)) {
-      start = if shows_from { "{@place(from)} to " } else { "" }
-      text.add(": {start}{@place(to)}\n{@figures(from, to)}\n")
+    text.add("{@entry(row, record, shows_from)}\n")
+    if record.ends(shows_from) is some((from, to)) {
       yards = measure(@map, from, to).yards
       if yards == (to.mileage - from.mileage).abs() { unchanged += 1 } else { changed += 1 }
     } else {
-      reasons = positions.filter_map(end => end.refusal)
-      text.add("\n{reasons.map(reason => "  REFUSED: {reason}\n").join("")}\n")
       refusals += 1
     }
   }
