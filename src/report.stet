@@ -60,6 +60,10 @@ pub fn entry(heading: Str, details: [Text]) -> Text {
 
 // The lines below an entry's heading.
 pub fn indented(details: [Text]) -> Text {
+  claim if details.all(detail => is_printable(detail)) {
+    result == details.flat_map(detail => "  ".bytes + detail + "\n")
+  }
+
   claim result
     == details.flat_map(detail => "  ".bytes + printf.replace_control_chars(detail) + "\n")
 

@@ -43,6 +43,14 @@ pub spec fn passes(railway: Railway, a: Place, b: Place, via: Place) -> Bool {
   }
 }
 
+// Whether `via` is on the track from `a` to `b`, whichever section it's written in: going by way of
+// it is no farther.
+pub spec fn is_on_the_way(railway: Railway, a: Place, b: Place, via: Place) -> Bool {
+  require railway.has(a) and railway.has(b) and railway.has(via)
+
+  yards(railway, a, via) + yards(railway, via, b) == yards(railway, a, b)
+}
+
 pub proof fn is_symmetric(railway: Railway, a: Place, b: Place) {
   require railway.has(a) and railway.has(b)
   decreases a.section + b.section
