@@ -1,9 +1,12 @@
 // Sets the season's jobs against the map, the assets and each other.
+part plan_spec
+
 import ./coverage
 import ./railway { Place, Railway }
 import ./reach
 import ./records { Asset, Ends, Job }
 import ./route { Leg }
+import ./track
 
 // An asset that's on a job, `yards` from the job's start. `asset` is an index into Plan.assets.
 pub data Stop { asset: Size, place: Place, yards: Int }
@@ -26,12 +29,30 @@ pub data Plan {
 }
 
 pub fn make(railway: Railway, take jobs: List<Job>, take assets: List<Asset>) -> Plan {
+  claim result.jobs == old jobs and result.assets == old assets
+  claim result.is_sound(railway)
+
   tracks = jobs.map(job => track_of(railway, job))
   briefings = List.filled_by(jobs.size, at => {
     Briefing { stops: stops_on(railway, jobs[at], assets), shares: shares_of(tracks, at) }
   })
 
-  uncovered = coverage.uncovered(railway, tracks.flat_map(legs => legs))
+  all_legs = tracks.flat_map(legs => legs)
+  prove all_legs == jobs.flat_map(job => legs_of(railway, job)) by {
+    flat_map_same(tracks, legs => legs, jobs, job => legs_of(railway, job))
+  }
+
+  uncovered = coverage.uncovered(railway, all_legs)
+  prove every index, section in railway.sections {
+    every mileage in section.start..section.end {
+      coverage.covers(uncovered, index, mileage)
+        != any job in jobs { has_yard(railway, job, index, mileage) }
+    }
+  } by {
+    a_covered_yard_is_on_some_job(railway, jobs, index, mileage)
+  }
+
+  prove are_left_by(uncovered, railway, jobs)
   not_covered = yards_in(uncovered)
   totals = Totals {
     added_up: tracks.sum(legs => yards_in(legs)),
@@ -41,6 +62,8 @@ pub fn make(railway: Railway, take jobs: List<Job>, take assets: List<Asset>) ->
       + assets.count(asset => asset.place is :refused(_)),
   }
 
+  prove totals.added_up == jobs.sum(job => length_of(railway, job))
+  prove totals.covered == coverage.yards_covered(railway, all_legs, railway.sections.size)
   Plan { jobs, assets, briefings, uncovered, totals }
 }
 
@@ -48,6 +71,10 @@ fn yards_in(legs: [Leg]) -> Int { legs.sum(leg => leg.yards()) }
 
 // A refused job has no track, so it adds nothing to the plan.
 fn track_of(railway: Railway, job: Job) -> List<Leg> {
+  claim result == legs_of(railway, job)
+  claim coverage.are_on_track(railway, result) and coverage.are_in_different_sections(result)
+  claim result.sum(leg => leg.yards()) == length_of(railway, job)
+
   match job.ends {
     :refused(_) => []
     :placed(Ends { from, to }) => route.find(railway, from, to).legs
@@ -56,10 +83,23 @@ fn track_of(railway: Railway, job: Job) -> List<Leg> {
 
 // Nearest first, and then in the file's order.
 fn stops_on(railway: Railway, job: Job, assets: [Asset]) -> List<Stop> {
+  claim are_stops_on(result, railway, job, assets)
+
   :placed(Ends { from, to }) = job.ends else return []
   reached = reach.between(railway, from, to)
   var stops = List<Stop>()
   for index, asset in assets {
+    invariant every stop in stops { stop.asset < index and stop.is_on(railway, job, assets) }
+    invariant every done in 0..index {
+      if has_asset(railway, job, assets[done]) {
+        any stop in stops { stop.asset == done }
+      }
+    }
+
+    invariant every later in 0..stops.size {
+      every earlier in 0..later { stops[earlier].asset < stops[later].asset }
+    }
+
     if asset.place is :placed(place) and reached.has(railway, place) {
       stops.push(Stop { asset: index, place, yards: route.distance(railway, from, place) })
     }
@@ -70,8 +110,21 @@ fn stops_on(railway: Railway, job: Job, assets: [Asset]) -> List<Stop> {
 }
 
 fn shares_of(tracks: [List<Leg>], job: Size) -> List<Share> {
+  proved require job < tracks.size
+  proved require every legs in tracks { coverage.are_in_different_sections(legs) }
+
+  claim are_shares_of(result, tracks, job)
+
   var shares = List<Share>()
   for other, legs in tracks {
+    invariant every share in shares { share.job < other }
+    invariant every done in 0..other {
+      (any share in shares { share.job == done })
+        == (done != job and coverage.overlap(tracks[job], tracks[done]))
+    }
+
+    invariant every at in 1..shares.size { shares[at - 1].job < shares[at].job }
+
     if other == job { continue }
     parts = coverage.in_common(tracks[job], legs)
     if parts.is_empty() { continue }

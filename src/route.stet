@@ -39,6 +39,7 @@ pub spec fn legs_between(railway: Railway, a: Place, b: Place) -> [Leg] {
 
   claim result.size > 0
   claim every leg in result { leg.section <= max(a.section, b.section) }
+  claim every leg in result { railway.has(leg.first()) and railway.has(leg.last()) }
 
   // It's never in a section twice, so it can't cross a break or a junction and then come back.
   claim every later in 0..result.size {
