@@ -20,8 +20,9 @@ spec fn printed_findings(findings: Findings, exit_code: u8) -> Bool {
 }
 
 spec fn printed_plan(railway: Railway, works: cli.File, assets: cli.File, exit_code: u8) -> Bool {
-  any plan_report.text(shown, season) returned text {
-    shown == railway
+  any plan_report.text(_, season) returned text {
+    season.is_sound(railway)
+      and plan_report.shows(text, railway, season)
       and (any read_jobs(used, file) returned jobs {
         used == railway and file == works and jobs == season.jobs
       })

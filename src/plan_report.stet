@@ -1,50 +1,75 @@
 // Puts a plan into words.
-import ./plan { Plan, Share, Stop, Totals }
+part plan_report_spec
+
+import ./plan { Briefing, Plan, Share, Stop, Totals }
 import ./position
 import ./railway { Railway }
 import ./recheck
+import ./records { Asset }
 import ./report
 import ./route { Leg }
 
 pub fn text(railway: Railway, plan: Plan) -> Text {
-  var out = ""
-  for at, job in plan.jobs {
-    briefing = plan.briefings[at]
-    lines = briefing.stops.map(stop => stop_line(railway, plan, stop))
-      + briefing.shares.map(share => share_line(railway, plan, share))
-    out.add("{recheck.check_job(railway, job).text}{report.indented(lines)}\n")
-  }
+  claim shows(result, railway, plan)
 
-  for asset in plan.assets {
-    if asset.place is :refused(_) {
-      out.add("Asset {recheck.check_asset(railway, asset).text}\n")
-    }
-  }
+  jobs = List.filled_by(plan.jobs.size, at => job_entry(railway, plan, at))
+  assets = plan.assets.map(asset => asset_entry(railway, asset))
+  uncovered = uncovered_part(railway, plan.uncovered)
+  prove every at, entry in jobs { is_job_entry(entry, railway, plan, at) }
+  prove every at, entry in assets { is_asset_entry(entry, railway, plan.assets[at]) }
+  prove jobs.join("") == jobs.flat_map(entry => entry.bytes)
+  prove assets.join("") == assets.flat_map(entry => entry.bytes)
+  jobs.join("") + assets.join("") + uncovered + totals_part(plan.totals)
+}
 
-  if not plan.uncovered.is_empty() {
-    lines = plan.uncovered.map(stretch => stretch_line(railway, stretch))
-    out.add("{report.entry("No job covers:", lines)}\n")
-  }
+fn job_entry(railway: Railway, plan: Plan, at: Size) -> Text {
+  claim is_job_entry(result, railway, plan, at)
 
-  out.add(totals_lines(plan.totals))
-  out
+  briefing = plan.briefings[at]
+  lines = briefing.stops.map(stop => stop_line(railway, plan, stop))
+    + briefing.shares.map(share => share_line(railway, plan, share))
+  "{recheck.check_job(railway, plan.jobs[at]).text}{report.indented(lines)}\n"
 }
 
 fn stop_line(railway: Railway, plan: Plan, stop: Stop) -> Text {
+  claim result == stop_text(railway, plan, stop)
+
   label = plan.assets[stop.asset].label
   "at {report.length(stop.yards)}: {label}, {position.write(railway, stop.place)}"
 }
 
 fn share_line(railway: Railway, plan: Plan, share: Share) -> Text {
+  claim result == share_text(railway, plan, share)
+
   label = plan.jobs[share.job].label
   "shares {report.length(share.yards)} with {label}: {report.span(railway, share.from, share.to)}"
 }
 
+fn asset_entry(railway: Railway, asset: Asset) -> Text {
+  claim is_asset_entry(result, railway, asset)
+
+  match asset.place {
+    :placed(_) => ""
+    :refused(_) => "Asset {recheck.check_asset(railway, asset).text}\n"
+  }
+}
+
+fn uncovered_part(railway: Railway, stretches: [Leg]) -> Text {
+  claim is_uncovered_part(result, railway, stretches)
+
+  if stretches.is_empty() { return "" }
+  "No job covers:\n{report.indented(stretches.map(stretch => stretch_line(railway, stretch)))}\n"
+}
+
 fn stretch_line(railway: Railway, stretch: Leg) -> Text {
+  claim result == stretch_text(railway, stretch)
+
   "{report.span(railway, stretch.first(), stretch.last())}: {report.length(stretch.yards())}"
 }
 
-fn totals_lines(totals: Totals) -> Text {
+fn totals_part(totals: Totals) -> Text {
+  claim result == totals_text(totals)
+
   """
     Jobs added up: {report.length(totals.added_up)}
     Track covered: {report.length(totals.covered)}

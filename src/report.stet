@@ -9,7 +9,7 @@ pub spec fn span_text(railway: Railway, from: Place, to: Place) -> [u8] {
   position.place_text(railway, from) + " to " + position.place_text(railway, to)
 }
 
-spec fn length_text(yards: Int) -> [u8] {
+pub spec fn length_text(yards: Int) -> [u8] {
   notation.length_text(yards) + " (" + decimal_with_commas(yards) + " yd)"
 }
 
