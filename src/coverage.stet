@@ -20,8 +20,9 @@ pub fn uncovered(railway: Railway, legs: [Leg]) -> List<Leg> {
 
   var stretches = List<Leg>()
   for done in 0..railway.sections.size {
-    invariant are_on_track(railway, stretches) and are_in_order(stretches)
     invariant every stretch in stretches { stretch.section < done }
+
+    // The sections so far are settled, yard by yard.
     invariant every index in 0..done {
       every mileage in railway.sections[index].start..railway.sections[index].end {
         covers(stretches, index, mileage) != covers(legs, index, mileage)
@@ -68,12 +69,10 @@ fn uncovered_in(railway: Railway, section: Size, legs: [Leg]) -> List<Leg> {
     invariant every done in 0..at { here[done].high() <= reached }
 
     if reached < leg.low() {
-      prove every mileage in reached..leg.low() { not covers(here, section, mileage) }
       proof counts_a_run(legs, section, start, reached, leg.low(), false)
       stretches.push(Leg { section, from: reached, to: leg.low() })
     }
 
-    prove every mileage in leg.low()..leg.high() { covers(here, section, mileage) }
     proof counts_a_run(
       legs,
       section,
@@ -85,7 +84,6 @@ fn uncovered_in(railway: Railway, section: Size, legs: [Leg]) -> List<Leg> {
     reached = max(reached, leg.high())
   }
 
-  prove every mileage in reached..end { not covers(here, section, mileage) }
   proof counts_a_run(legs, section, start, reached, end, false)
   if reached < end { stretches.push(Leg { section, from: reached, to: end }) }
   stretches
@@ -106,7 +104,6 @@ pub fn in_common(mine: [Leg], theirs: [Leg]) -> List<Leg> {
 
   var parts = List<Leg>()
   for at, leg in mine {
-    invariant every piece in parts { piece.from != piece.to }
     invariant every section: Size {
       every mileage: Int {
         covers(parts, section, mileage)

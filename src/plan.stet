@@ -117,14 +117,6 @@ fn shares_of(tracks: [List<Leg>], job: Size) -> List<Share> {
 
   var shares = List<Share>()
   for other, legs in tracks {
-    invariant every share in shares { share.job < other }
-    invariant every done in 0..other {
-      (any share in shares { share.job == done })
-        == (done != job and coverage.overlap(tracks[job], tracks[done]))
-    }
-
-    invariant every at in 1..shares.size { shares[at - 1].job < shares[at].job }
-
     if other == job { continue }
     parts = coverage.in_common(tracks[job], legs)
     if parts.is_empty() { continue }

@@ -126,6 +126,8 @@ proof fn reaches_what_is_on_the_way(railway: Railway, a: Place, b: Place, via: P
       or route.legs_between(railway, a, b).any(leg => leg.passes(spot_of(railway, via))))
 
   spot = spot_of(railway, via)
+
+  // The place and its spot are the same distance from each end.
   spot_is_as_far(railway, via, a)
   spot_is_as_far(railway, via, b)
   track.is_symmetric(railway, a, via)
