@@ -41,7 +41,10 @@ pub fn Reach.has(self, railway: Railway, place: Place) -> Bool {
   }
 
   spot = earliest(railway, place)
-  spot == @innermost or @route.passes(spot)
+  spot == @innermost
+    or @route.legs.any(
+      leg => leg.section == spot.section and leg.low() <= spot.mileage <= leg.high()
+    )
 }
 
 // The same spot, in the earliest section that has it.

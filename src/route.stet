@@ -13,7 +13,7 @@ pub fn Leg.low(self) -> Mileage { min(@from, @to) }
 pub fn Leg.high(self) -> Mileage { max(@from, @to) }
 pub fn Leg.yards(self) -> Int { (@to - @from).abs() }
 
-pub fn Leg.passes(self, place: Place) -> Bool {
+pub spec fn Leg.passes(self, place: Place) -> Bool {
   place.section == @section and min(@from, @to) <= place.mileage <= max(@from, @to)
 }
 
@@ -22,7 +22,9 @@ pub data Route { legs: List<Leg> } where legs.size > 0
 
 pub fn Route.yards(self) -> Int { @legs.sum(leg => leg.yards()) }
 
-pub fn Route.passes(self, place: Place) -> Bool { @legs.any(leg => leg.passes(place)) }
+pub spec fn Route.passes(self, place: Place) -> Bool {
+  any leg in @legs { leg.passes(place) }
+}
 
 // Whether two places are the two sides of one break or junction.
 pub spec fn are_joined(railway: Railway, a: Place, b: Place) -> Bool {
