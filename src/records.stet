@@ -17,6 +17,12 @@ pub data Ends { from: Place, to: Place }
 pub data Job { label: Text, ends: Placing<Ends> }
 pub data Asset { label: Text, place: Placing<Place> }
 
+fn refused<T>(take reasons: List<Text>) -> Placing<T> {
+  proved require reasons.size > 0
+
+  :refused(reasons)
+}
+
 // The reason to refuse a row if its `section` cell is filled, and every position names another.
 fn contradiction(section: Str, positions: [Str]) -> Text? {
   claim (result is not none)
@@ -34,22 +40,22 @@ fn contradiction(section: Str, positions: [Str]) -> Text? {
 fn place_job(railway: Railway, start: Str, end: Str, section: Str) -> Placing<Ends> {
   claim places_job(result, railway, start, end, section)
 
-  if contradiction(section, [start, end]) is some(reason) { return :refused([reason]) }
+  if contradiction(section, [start, end]) is some(reason) { return refused([reason]) }
 
   // Both ends are tried, so that one run shows everything that needs mending.
   var ends = List<Place>(), reasons = List<Text>()
   ends.push(position.read(railway, start, section)) catch refusal { reasons.push(refusal.message) }
   ends.push(position.read(railway, end, section)) catch refusal { reasons.push(refusal.message) }
-  [from, to] = ends else return :refused(reasons)
+  [from, to] = ends else return refused(reasons)
   :placed(Ends { from, to })
 }
 
 fn place_asset(railway: Railway, written: Str, section: Str) -> Placing<Place> {
   claim places_asset(result, railway, written, section)
 
-  if contradiction(section, [written]) is some(reason) { return :refused([reason]) }
+  if contradiction(section, [written]) is some(reason) { return refused([reason]) }
   place = position.read(railway, written, section) catch refusal {
-    return :refused([refusal.message])
+    return refused([refusal.message])
   }
 
   :placed(place)
