@@ -8,6 +8,7 @@ Build it with `stet release -o out/chainage`, which needs a C compiler. Keep the
 
     out/chainage works sample/map.csv sample/works.csv
     out/chainage assets sample/map.csv sample/assets.csv
+    out/chainage plan sample/map.csv sample/works.csv sample/assets.csv
     out/chainage distance sample/map.csv "3m 00ch" "5m 10ch in Deviation"
 
 The last of those prints:
@@ -27,6 +28,27 @@ section to another. But if every position in the row names some other section, t
 
 The exit code is 0 if every position was placed, 1 if any was refused, 2 for a bad file or command
 line, and 3 if the report couldn't be written. A pipe that's closed early, as by `head`, gives 141.
+
+## Planning the season
+`plan` reads both files, and refuses rows just as `works` and `assets` do. Its report has four parts.
+
+1. Each job's entry from `works`, with the assets on its track and the jobs that share it:
+
+       Drains (line 2): 3m 20ch in Riverside to 3m 60ch in Cutting
+         34ch (748 yd), was 40ch (880 yd)
+           -6ch  gap: 3m 40ch in Riverside is 3m 46ch in Cutting (curve eased)
+         at 10ch (220 yd): Culvert (line 2), 3m 30ch in Riverside
+         shares 14ch (308 yd) with Fence (line 3): 3m 46ch in Cutting to 3m 60ch in Cutting
+
+   A job's track is the route between its ends, including both, and `at` is measured from its `from`.
+   An asset at a break or a junction is on every job that reaches that spot. Two jobs share track if
+   they have a yard in common, so meeting at one spot isn't sharing.
+2. The assets that were refused. One that's placed, but on no job, isn't mentioned.
+3. The track that no job covers, section by section, if there is any.
+4. Totals. `Jobs added up` counts shared track once for each job, and `Track covered` once in all.
+
+Each job is compared with every asset and every other job. A plan of 2,000 short jobs and 10,000
+assets takes well under a second, and one with ten times as many of each up to half a minute.
 
 ## Positions
 Write `5m 10ch`, or `5m 10ch 11yd`, with 80 chains to the mile and 22 yards to the chain. A part that
@@ -97,6 +119,22 @@ These hold for every map and every record, in any run that ends without a crash.
 - A control character in a name or a note is shown as `�`, and the rest of its entry is kept.
 - The counts are those of the entries, and the code is 1 just when something was refused.
 
+**Plans**
+- `plan` reads and refuses the same rows. It prints its four parts in order and nothing else, with
+  the entries that `works` gives the jobs and `assets` the refused assets.
+- An asset is listed under a job just when it's on that job's track, which is to say that going from
+  end to end by way of it is no farther. It's listed once, with its own position and its distance
+  from the job's `from`. The nearest come first, and ties are in the file's order.
+- A job lists another just when they have a yard in common, once and in the file's order. The length
+  and the ends of what they share are only tested.
+- Every yard is on some job or in just one listed stretch, and never both. The stretches are in the
+  map's order and then by rising number, and each is as long as it can be within its section.
+- `Jobs added up` is the sum of the jobs' lengths, `Track covered` is the number of yards that are on
+  some job, and `Track not covered` is the sum of the stretches. Those last two add up to the whole
+  railway.
+- A refused row adds nothing to any length, stretch or list. The last total counts such rows in both
+  files, and the code is 1 just when there are any.
+
 The proofs stop at the C code, whose reading of a number they take as given. They also rely on the
 claims of Stet's own libraries, such as how CSV is split into cells.
 
@@ -110,6 +148,7 @@ That the C code subtracts correctly, and that any mileage it reads is in range. 
   that nothing crashes.
 - The words that give the reason for an adjustment or a refusal, including the positions in them,
   which gap they name and which sections they offer.
+- The length and the ends of the track that two jobs share.
 - Line numbers.
 
 Random maps and records are also written out as CSV, in several styles. Each command's whole output
