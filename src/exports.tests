@@ -42,6 +42,10 @@ pub fn Style.number(self, mileage: Int) -> Text {
   if @has_capitals { "{miles}M{chains}CH{yards}YD" } else { "{miles}m {chains}ch {yards}yd" }
 }
 
+pub fn Style.position(self, mileage: Int, section: Str) -> Text {
+  "{@number(mileage)} {if @has_capitals { "IN" } else { "in" }} {section}"
+}
+
 pub fn Style.map(self, railway: Railway) -> Text {
   rows = railway.sections.map(section => {
     var follows = "", leaves = ""
@@ -49,7 +53,7 @@ pub fn Style.map(self, railway: Railway) -> Text {
       earlier = railway.sections[join.at.section].name
       match join.kind {
         :numbering_break => follows = earlier
-        :junction => leaves = "{@number(join.at.mileage)} in {earlier}"
+        :junction => leaves = @position(join.at.mileage, earlier)
       }
     }
 

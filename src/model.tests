@@ -81,10 +81,9 @@ pub fn Line.read(self, written: Written, cell: Str = "") -> Reading {
       place = places[Int(pick) % places.size]
       @read_named(place.mileage, @map.sections[place.section].name)
     }
-    :bare(number) if cell != "" => Reading {
-      ..@read_named(number, cell),
-      text: @style.number(number * @times),
-      names: none,
+    :bare(number) if cell != "" => {
+      text = @style.number(number * @times)
+      Reading { ..@read_in(number, cell, "{text} in {cell}"), text, names: none }
     }
     :bare(number) => @read_bare(number, places.filter(place => place.mileage == number))
     :in_section(number, pick) => @read_named(number, @name(pick))
@@ -98,7 +97,11 @@ fn refused(text: Str, why: Str, names: Str? = none) -> Reading {
 }
 
 fn Line.read_named(self, number: Int, name: Str) -> Reading {
-  text = "{@style.number(number * @times)} in {name}"
+  @read_in(number, name, @style.position(number * @times, name))
+}
+
+// `text` is what a refusal quotes.
+fn Line.read_in(self, number: Int, name: Str, text: Str) -> Reading {
   index = @map.sections.find_where(section => section.name == name)
     else return refused(text, "names a section that isn't on the map", name)
 

@@ -7,9 +7,9 @@ import ./railway { Place, Railway }
 // A sentence that says what's wrong with a position.
 pub data Refusal { message: Text }
 
-// Where the first " in " is.
+// Where the first " in " is, in any capitals.
 spec fn separator_at(text: [u8]) -> Int? {
-  at = first_split_index(text, " in ", 0)
+  at = first_split_index(text.lower_ascii(), " in ", 0)
   if at < 0 { none } else { at }
 }
 
@@ -73,9 +73,8 @@ pub fn split(text: Str) -> (Str, Str?) {
     none => section_part(text) is none
   }
 
-  (number, section) = text.cut_text(" in ")
-  name = section else return (number, none)
-  (number, name.trim())
+  at = text.lower_ascii().find_bytes(" in ") else return (text, none)
+  (text[..at], text[at + " in ".size..].trim())
 }
 
 // A position that names no section is in `row_section`, unless that's empty.

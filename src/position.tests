@@ -16,8 +16,15 @@ expect split("5m  in  Halt in the Woods ") == ("5m ", "Halt in the Woods")
 expect split("5m in ") == ("5m", "")
 
 test "a section that's nearly named isn't guessed at" {
-  text = each("4m in", "4m in ", "4min Cutting", "4m IN Cutting", "4m in Cut", "4m Cutting")
+  text = each("4m in", "4m in ", "4min Cutting", "4mIN Cutting", "4m in Cut", "4m Cutting")
   expect read(valley(), text) fails Refusal { .. }
+}
+
+test "the word in may have any capitals, and the first one ends the number" {
+  word = each("in", "In", "iN", "IN")
+  expect read(valley(), "4m {word} Cutting") == place(cutting, 4, 0)
+  expect split("5M {word} Tŷ in the WOOD") == ("5M", "Tŷ in the WOOD")
+  expect split("5ŷ {word} ŶIN IN A") == ("5ŷ", "ŶIN IN A")
 }
 
 test "the number is whatever the old module makes of the text before the section" {
