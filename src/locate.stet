@@ -12,6 +12,7 @@ pub type Unplaced =
   | beyond_map
   | outside(section: Size)
   | unknown_section
+  | unclear_name(sections: List<Size>)
 
 spec fn covers(railway: Railway, section: Int, mileage: Mileage) -> Bool {
   railway.sections[section].start <= mileage <= railway.sections[section].end
@@ -36,6 +37,13 @@ pub spec fn is_only_spot(railway: Railway, place: Place) -> Bool {
   }
 }
 
+// The name fits this place's section, and no other.
+pub spec fn is_singled_out(railway: Railway, name: [u8], place: Place) -> Bool {
+  railway.fits(name, place.section) and every section in 0..railway.sections.size {
+    if railway.fits(name, section) { section == place.section }
+  }
+}
+
 // If a number is at two spots, then no place is the only one that has it.
 proof fn neither_is_only_spot(railway: Railway, one: Place, other: Place, place: Place) {
   require railway.has(one) and railway.has(other) and railway.has(place)
@@ -50,17 +58,17 @@ proof fn neither_is_only_spot(railway: Railway, one: Place, other: Place, place:
 
 // For a position whose section is named.
 pub fn in_section(railway: Railway, name: Str, mileage: Mileage) -> Place {
-  claim succeeds == any section in railway.sections {
-    section.name == name and section.start <= mileage <= section.end
+  claim succeeds == any section in 0..railway.sections.size {
+    covers(railway, section, mileage) and is_singled_out(railway, name, Place { section, mileage })
   }
 
   claim if succeeds {
-    railway.has(result)
-      and railway.sections[result.section].name == name
-      and result.mileage == mileage
+    railway.has(result) and is_singled_out(railway, name, result) and result.mileage == mileage
   }
 
-  section = railway.find_section(name) else fail Unplaced.unknown_section
+  named = railway.sections_named(name)
+  if named.size > 1 { fail Unplaced.unclear_name(named) }
+  [section] = named else fail Unplaced.unknown_section
   place = Place { section, mileage }
   if not railway.has(place) { fail Unplaced.outside(section) }
   place

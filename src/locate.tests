@@ -44,8 +44,8 @@ test "a number in a gap is placed on a branch only if the branch is named" {
 }
 
 test "a named section is never swapped for one that has the number" {
-  expect in_section(valley(), "Quarry", mileage(2, 0)) fails :outside(quarry)
-  expect in_section(valley(), each("Quary", "quarry", ""), mileage(2, 0)) fails :unknown_section
+  expect in_section(valley(), each("Quarry", "quarry"), mileage(2, 0)) fails :outside(quarry)
+  expect in_section(valley(), each("Quary", "QUARR", ""), mileage(2, 0)) fails :unknown_section
 }
 
 test "a number is accepted just when it marks one spot and isn't in a gap" (

@@ -305,6 +305,8 @@ test "assets says what the model does" (
   })
 }
 
+fn on_track(pick: u8) -> Written { :on_track(pick, :as_mapped) }
+
 // Most drawn rows are refused, so each file also gets some that are on the track.
 test "plan says what the model does" (
   drawn: Drawn,
@@ -315,9 +317,8 @@ test "plan says what the model does" (
   good_assets: List<u8>,
 ) with scenarios {
   with_drawn_map(drawn, line => {
-    all_jobs = jobs
-      + good_jobs.map(((from, to)) => (Written.on_track(from), Written.on_track(to), Beside.empty))
-    all_assets = assets + good_assets.map(pick => (Written.on_track(pick), Beside.empty))
+    all_jobs = jobs + good_jobs.map(((from, to)) => (on_track(from), on_track(to), Beside.empty))
+    all_assets = assets + good_assets.map(pick => (on_track(pick), Beside.empty))
     (works, register) = (write_works(line, last, all_jobs), write_assets(line, last, all_assets))
     (stdout, has_refusal) = plan_model.report(line, works, register)
     expect run_command("plan map.csv works.csv assets.csv")

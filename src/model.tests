@@ -47,74 +47,114 @@ pub data Line { map: Railway, times: Int, style: Style }
 
 type Number = Int where 0 <= it <= 16
 
+// How a section's name is typed.
+pub type Capitals = as_mapped | upper | lower
+
 // A position in a record. A `pick` is wrapped around to choose a place or a section.
 pub type Written =
-  | on_track(pick: u8)
+  | on_track(pick: u8, Capitals)
   | bare(Number)
-  | in_section(Number, pick: u8)
+  | in_section(Number, pick: u8, Capitals)
   | in_unknown_section(Number)
   | garbled
 
 // A row's `section` cell.
-pub type Beside = empty | section(pick: u8) | unknown_section
+pub type Beside = empty | section(pick: u8, Capitals) | unknown_section
 
-const unknown_name = "MAIN"
+const unknown_name = "CWM, \"TŶ\""
 
-fn Line.name(self, pick: u8) -> Text { @map.sections[Int(pick) % @map.sections.size].name }
+fn Line.name(self, pick: Int, capitals: Capitals) -> Text {
+  name = @map.sections[pick % @map.sections.size].name
+  match capitals {
+    :as_mapped => name
+    :upper => name.upper_ascii()
+    :lower => name.lower_ascii()
+  }
+}
+
+// The sections that a name could mean: the one that it spells, or else any in other capitals.
+fn Line.meanings(self, name: Str) -> List<Size> {
+  var exact = List<Size>(), loose = List<Size>()
+  for index, section in @map.sections {
+    if section.name == name { exact.push(index) }
+    if section.name.upper_ascii() == name.upper_ascii() { loose.push(index) }
+  }
+
+  if exact.is_empty() { loose } else { exact }
+}
+
+// Whether a position that gives this name is in some other section than its row's cell says.
+fn Line.differ(self, name: Str, cell: Str) -> Bool {
+  (own, beside) = (@meanings(name), @meanings(cell))
+  if own.is_empty() { return name.upper_ascii() != cell.upper_ascii() }
+  not own.any(section => beside.has(section))
+}
 
 pub fn Line.cell(self, beside: Beside) -> Text {
   match beside {
     :empty => ""
-    :section(pick) => @name(pick)
+    :section(pick, capitals) => @name(pick, capitals)
     :unknown_section => unknown_name
   }
 }
 
-// A position's text and any section that it names, with the place that it means or the reason that
-// it's refused.
-pub data Reading { text: Text, names: Text? = none, place: Place? = none, refusal: Text? = none }
+// A position's text, with the place that it means or the reason that it's refused.
+pub data Reading {
+  text: Text,
+  differs_from_cell: Bool = false,
+  place: Place? = none,
+  refusal: Text? = none,
+}
 
 pub fn Line.read(self, written: Written, cell: Str = "") -> Reading {
   places = samples.every_place(@map)
   match written {
-    :on_track(pick) => {
+    :on_track(pick, capitals) => {
       place = places[Int(pick) % places.size]
-      @read_named(place.mileage, @map.sections[place.section].name)
+      @read_named(place.mileage, @name(place.section, capitals), cell)
     }
     :bare(number) if cell != "" => {
       text = @style.number(number * @times)
-      Reading { ..@read_in(number, cell, "{text} in {cell}"), text, names: none }
+      Reading { ..@read_in(number, cell, "{text} in {cell}"), text }
     }
     :bare(number) => @read_bare(number, places.filter(place => place.mileage == number))
-    :in_section(number, pick) => @read_named(number, @name(pick))
-    :in_unknown_section(number) => @read_named(number, unknown_name)
+    :in_section(number, pick, capitals) => @read_named(number, @name(pick, capitals), cell)
+    :in_unknown_section(number) => @read_named(number, unknown_name, cell)
     :garbled => Reading { text: "1m 80ch", refusal: `"1m 80ch" has more than 79 chains` }
   }
 }
 
-fn refused(text: Str, why: Str, names: Str? = none) -> Reading {
-  Reading { text, names, refusal: "{text} {why}" }
-}
+fn refused(text: Str, why: Str) -> Reading { Reading { text, refusal: "{text} {why}" } }
 
-fn Line.read_named(self, number: Int, name: Str) -> Reading {
-  @read_in(number, name, @style.position(number * @times, name))
+fn Line.read_named(self, number: Int, name: Str, cell: Str) -> Reading {
+  Reading {
+    ..@read_in(number, name, @style.position(number * @times, name)),
+    differs_from_cell: cell != "" and @differ(name, cell),
+  }
 }
 
 // `text` is what a refusal quotes.
 fn Line.read_in(self, number: Int, name: Str, text: Str) -> Reading {
-  index = @map.sections.find_where(section => section.name == name)
-    else return refused(text, "names a section that isn't on the map", name)
+  meanings = @meanings(name)
+  [index, ..] = meanings else return refused(text, "names a section that isn't on the map")
+  if meanings.size > 1 {
+    return refused(text, "could name more than one section: write {@choices(meanings)}")
+  }
 
   section = @map.sections[index]
   place = Place { section: index, mileage: number }
-  if samples.every_place(@map).has(place) { return Reading { text, names: name, place } }
+  if samples.every_place(@map).has(place) { return Reading { text, place } }
   extent = "{@milepost(section.start)} to {@milepost(section.end)}"
-  refused(text, "is outside that section, which runs from {extent}", name)
+  refused(text, "is outside that section, which runs from {extent}")
+}
+
+fn Line.choices(self, sections: [Size]) -> Text {
+  sections.map(section => "\"in {@map.sections[section].name}\"").join(" or ")
 }
 
 fn Line.read_bare(self, number: Int, spots: [Place]) -> Reading {
   text = @style.number(number * @times)
-  choices = spots.map(spot => "\"in {@map.sections[spot.section].name}\"").join(" or ")
+  choices = @choices(spots.map(spot => spot.section))
   if gaps_with(@map, number) is [(before, after), ..] {
     offer = if spots.is_empty() { "" } else { ": if it's on other track, add {choices}" }
     return refused(text, "is in the gap between {@place(before)} and {@place(after)}{offer}")
@@ -204,9 +244,7 @@ fn Record.positions(self, shows_from: Bool) -> List<Reading> {
 }
 
 fn Record.is_contradicted(self, shows_from: Bool) -> Bool {
-  positions = @positions(shows_from)
-  others = positions.filter_map(end => end.names).count(name => name != @section)
-  @section != "" and others == positions.size
+  @positions(shows_from).all(end => end.differs_from_cell)
 }
 
 // This is none if the row is refused.

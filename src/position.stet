@@ -39,7 +39,7 @@ spec fn named_section(text: [u8], row_section: [u8]) -> [u8]? {
 // spot has it.
 spec fn singles_out(railway: Railway, named: [u8]?, place: Place) -> Bool {
   railway.has(place) and match named {
-    some(name) => railway.sections[place.section].name == name
+    some(name) => locate.is_singled_out(railway, name, place)
     none => not locate.is_in_gap(railway, place.mileage) and locate.is_only_spot(railway, place)
   }
 }
@@ -131,6 +131,8 @@ fn explain(railway: Railway, why: Unplaced) -> Text {
       "is outside that section, which runs from {start} to {end}"
     }
     :unknown_section => "names a section that isn't on the map"
+    :unclear_name(sections) =>
+      "could name more than one section: write {choices(railway, sections)}"
   }
 }
 

@@ -27,6 +27,19 @@ test "a section needs a name of its own, and numbers that rise" {
   expect Railway(Section { ..good, end: 0, join: none }) fails :not_rising
 }
 
+test "a name fits in any capitals from A to Z, unless it spells another section exactly" {
+  var railway = valley()
+  for name in ["QUARRY", "Tŷ [1]"] {
+    railway.add(Section { ..siding(:junction, place(deviation, 6, 0)), name })
+  }
+
+  expect railway.sections_named(each("Cutting", "cutting", "cUTTINg")) == [cutting]
+  expect railway.sections_named("Quarry") == [quarry] and railway.sections_named("QUARRY") == [4]
+  expect railway.sections_named("quarry") == [quarry, 4]
+  expect railway.sections_named("tŷ [1]") == [5]
+  expect railway.sections_named(each("TŶ [1]", "Tŷ \{1}", "Tŷ  [1]", "CUT", "")).is_empty()
+}
+
 test "every section but the first is joined to the track" {
   var railway = valley()
   good = siding(:junction, place(deviation, 6, 0))

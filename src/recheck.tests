@@ -197,7 +197,7 @@ test "an asset is refused if its position and its row name different sections" {
 }
 
 test "a row that contradicts itself has that reason alone, whatever else is wrong with it" {
-  start = each("9m in Cutting", "1m 80ch in Cutting", "1m in Tunnel", "1m in quarry")
+  start = each("9m in Cutting", "1m 80ch in Cutting", "1m in Tunnel", "1m in quarr")
   expect works(valley(), "job,from,to,section\nFence,{start},1m in Riverside,Quarry\n").text()
     == """
       Fence (line 2)
@@ -206,6 +206,19 @@ test "a row that contradicts itself has that reason alone, whatever else is wron
       0 unchanged, 0 changed, 1 refused
 
       """
+}
+
+test "a section cell and a position disagree if each spells a section of its own" {
+  map = samples.valley_with_twin(0, mileage(2, 0))
+  register = "asset,position,section\nLamp,1m in QUARRY,Quarry\nHut,1m in QUARRY,quarry\n"
+  [lamp, hut] = assets(map, register).entries else panic("each row has an entry")
+  expect lamp.text.contains(`REFUSED: the section column says "Quarry", but no position`)
+  expect hut.text.starts_with("Hut (line 3): 1m 00ch in QUARRY\n")
+}
+
+test "a section cell agrees with a position that names the same unknown section" {
+  expect assets(valley(), "asset,position,section\nHut,1m in north,NORTH\n").entries[0].text
+    == "Hut (line 2)\n  REFUSED: 1m in north names a section that isn't on the map\n"
 }
 
 test "a section cell doesn't change why a number is unreadable" {

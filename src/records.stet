@@ -3,7 +3,7 @@
 part records_spec
 
 import ./position
-import ./railway { Place, Railway }
+import ./railway { Place, Railway, is_same_but_for_capitals }
 import ./sheet
 
 pub type Reasons = List<Text> where it.size > 0
@@ -23,15 +23,22 @@ fn refused<T>(take reasons: List<Text>) -> Placing<T> {
   :refused(reasons)
 }
 
+// Capitals tell two names apart only if the map has a section for each spelling.
+fn agree(railway: Railway, one: Str, other: Str) -> Bool {
+  one == other
+    or (one.equals_no_case_ascii(other)
+      and (railway.find_section(one) is none or railway.find_section(other) is none))
+}
+
 // The reason to refuse a row if its `section` cell is filled, and every position names another.
-fn contradiction(section: Str, positions: [Str]) -> Text? {
+fn contradiction(railway: Railway, section: Str, positions: [Str]) -> Text? {
   claim (result is not none)
-    == (section != "" and every written in positions { disagrees(written, section) })
+    == (section != "" and every written in positions { disagrees(railway, written, section) })
 
   if section == "" { return none }
   for written in positions {
     (_, some(name)) = position.split(written) else return none
-    if name == section { return none }
+    if agree(railway, name, section) { return none }
   }
 
   "the section column says \"{section}\", but no position in the row does"
@@ -40,7 +47,7 @@ fn contradiction(section: Str, positions: [Str]) -> Text? {
 fn place_job(railway: Railway, start: Str, end: Str, section: Str) -> Placing<Ends> {
   claim places_job(result, railway, start, end, section)
 
-  if contradiction(section, [start, end]) is some(reason) { return refused([reason]) }
+  if contradiction(railway, section, [start, end]) is some(reason) { return refused([reason]) }
 
   // Both ends are tried, so that one run shows everything that needs mending.
   var ends = List<Place>(), reasons = List<Text>()
@@ -53,7 +60,7 @@ fn place_job(railway: Railway, start: Str, end: Str, section: Str) -> Placing<En
 fn place_asset(railway: Railway, written: Str, section: Str) -> Placing<Place> {
   claim places_asset(result, railway, written, section)
 
-  if contradiction(section, [written]) is some(reason) { return refused([reason]) }
+  if contradiction(railway, section, [written]) is some(reason) { return refused([reason]) }
   place = position.read(railway, written, section) catch refusal {
     return refused([refusal.message])
   }

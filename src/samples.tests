@@ -6,6 +6,7 @@ pub const riverside = 0
 pub const cutting = 1
 pub const deviation = 2
 pub const quarry = 3
+pub const twin = 4
 
 pub fn mileage(miles: Int, chains: Int) -> Mileage { miles * 1760 + chains * 22 }
 
@@ -38,6 +39,14 @@ pub fn valley() -> Railway {
     join: Join { kind: :junction, at: place(cutting, 4, 10) },
   })
 
+  railway
+}
+
+// The valley, with a branch whose name differs from the quarry's only in its capitals.
+pub fn valley_with_twin(start: Mileage, end: Mileage) -> Railway {
+  var railway = valley()
+  join = Join { kind: :junction, at: place(quarry, 1, 0) }
+  railway.add(Section { name: "QUARRY", start, end, join })
   railway
 }
 
