@@ -1,16 +1,31 @@
 // Reads a railway from a sheet that has a row for each section.
 import ./position { Refusal }
-import ./railway { BadSection, Join, Place, Railway, Section }
+import ./railway { BadSection, Join, Place, Railway, Section, is_same_but_for_capitals }
 import ./sheet { BadSheet, Row }
 
+// A name in this row means that earlier section. It spells it exactly, or else it spells no section
+// in the whole file, and fits no other earlier one.
+spec fn names_earlier(text: Str, row: Int, name: [u8], section: Int) -> Bool {
+  section < row
+    and (sheet.cell_at(text, section, "section") == name
+      or every other in 0..sheet.row_count(text) {
+        spelling = sheet.cell_at(text, other, "section")
+        spelling != name
+          and (other >= row or is_same_but_for_capitals(spelling, name) == (other == section))
+      })
+}
+
 // Whether a join is what a row's `follows` and `leaves` cells say.
-spec fn is_written_as(join: Join?, sections: [Section], follows: [u8], leaves: [u8]) -> Bool {
+spec fn is_written_as(join: Join?, sections: [Section], text: Str, row: Int) -> Bool {
+  (follows, leaves) = (sheet.cell_at(text, row, "follows"), sheet.cell_at(text, row, "leaves"))
   match join {
     none => follows == "" and leaves == ""
     some(Join { kind, at }) => sections.get(at.section) is some(earlier) and match kind {
-      :numbering_break => leaves == "" and follows == earlier.name and at.mileage == earlier.end
+      :numbering_break =>
+        leaves == "" and names_earlier(text, row, follows, at.section) and at.mileage == earlier.end
       :junction => follows == ""
-        and position.section_part(leaves) == earlier.name.bytes
+        and position.section_part(leaves) is some(name)
+        and names_earlier(text, row, name, at.section)
         and position.was_read_as(position.number_part(leaves), at.mileage)
     }
   }
@@ -22,12 +37,7 @@ spec fn is_described(text: Str, sections: [Section], row: Int) -> Bool {
     and position.was_read_as(sheet.cell_at(text, row, "from"), section.start)
     and position.was_read_as(sheet.cell_at(text, row, "to"), section.end)
     and section.note == sheet.cell_at(text, row, "note")
-    and is_written_as(
-      section.join,
-      sections,
-      sheet.cell_at(text, row, "follows"),
-      sheet.cell_at(text, row, "leaves"),
-    )
+    and is_written_as(section.join, sections, text, row)
 }
 
 // The railway has a section for each row of the file, which is just what that row says.
@@ -51,7 +61,7 @@ pub fn read(text: Str) -> Railway {
       invariant every at in 0..=done { is_described(text, railway.sections, at) }
 
       line = row.line
-      railway.add(read_section(row, read_join(railway, row)))
+      railway.add(read_section(row, read_join(railway, rows, row)))
     }
 
     railway
@@ -75,26 +85,38 @@ fn read_section(row: Row, join: Join?) -> Section {
   }
 }
 
-fn read_join(railway: Railway, row: Row) -> Join? {
+fn read_join(railway: Railway, rows: [Row], row: Row) -> Join? {
   match (row.cell("follows"), row.cell("leaves")) {
     ("", "") => none
     (name, "") => Join {
       kind: :numbering_break,
-      at: railway.end_of(earlier_section(railway, name)),
+      at: railway.end_of(earlier_section(railway, rows, name)),
     }
-    ("", junction) => Join { kind: :junction, at: read_junction(railway, junction) }
+    ("", junction) => Join { kind: :junction, at: read_junction(railway, rows, junction) }
     else => fail Refusal { message: "a section can't both follow one and leave one" }
   }
 }
 
 // A junction always names its section, since a later row might repeat its number.
-fn read_junction(railway: Railway, text: Str) -> Place {
+fn read_junction(railway: Railway, rows: [Row], text: Str) -> Place {
   (number, some(name)) = position.split(text)
     else fail Refusal { message: "a junction needs its section, as in 4m 10ch in Cutting" }
 
-  Place { section: earlier_section(railway, name), mileage: position.read_mileage(number) }
+  Place { section: earlier_section(railway, rows, name), mileage: position.read_mileage(number) }
 }
 
-fn earlier_section(railway: Railway, name: Str) -> Size {
-  railway.find_section(name) else fail Refusal { message: "no earlier section is named \"{name}\"" }
+// `railway` has only the earlier sections, and `rows` has all of them.
+fn earlier_section(railway: Railway, rows: [Row], name: Str) -> Size {
+  if railway.find_section(name) is some(exact) { return exact }
+
+  // The exact name of a later section mustn't be taken for an earlier one in other capitals.
+  named = railway.sections_named(name)
+  if named.is_empty() or rows.any(row => row.cell("section") == name) {
+    fail Refusal { message: "no earlier section is named \"{name}\"" }
+  }
+
+  [section] = named
+    else fail Refusal { message: "\"{name}\" could name more than one earlier section" }
+
+  section
 }
