@@ -37,10 +37,17 @@ pub spec fn is_only_spot(railway: Railway, place: Place) -> Bool {
   }
 }
 
-// The name fits this place's section, and no other.
+// The name fits this place's section. If it fits another too, the number has to tell them apart: it
+// isn't in a gap, and they have it at no other spot.
 pub spec fn is_singled_out(railway: Railway, name: [u8], place: Place) -> Bool {
+  require railway.has(place)
+
   railway.fits(name, place.section) and every section in 0..railway.sections.size {
-    if railway.fits(name, section) { section == place.section }
+    if section != place.section and railway.fits(name, section) {
+      not is_in_gap(railway, place.mileage)
+        and (not covers(railway, section, place.mileage)
+          or track.yards(railway, place, Place { ..place, section }) == 0)
+    }
   }
 }
 
@@ -67,11 +74,24 @@ pub fn in_section(railway: Railway, name: Str, mileage: Mileage) -> Place {
   }
 
   named = railway.sections_named(name)
-  if named.size > 1 { fail Unplaced.unclear_name(named) }
+  if named.size > 1 { return among(railway, named, mileage) }
   [section] = named else fail Unplaced.unknown_section
   place = Place { section, mileage }
   if not railway.has(place) { fail Unplaced.outside(section) }
   place
+}
+
+// For a name that fits several sections. It's held to the same rules as no name at all, but only
+// those sections are looked at.
+fn among(railway: Railway, named: [Size], mileage: Mileage) -> Place {
+  places = named.map(section => Place { section, mileage }).filter(place => railway.has(place))
+  if places is [first, ..]
+      and first_gap_with(railway, mileage) is none
+      and places.all(place => route.distance(railway, first, place) == 0) {
+    return first
+  }
+
+  fail Unplaced.unclear_name(named)
 }
 
 // For a position with no section. Several sections may have the number where they meet, as when a

@@ -127,8 +127,10 @@ pub fn Line.read(self, written: Written, cell: Str = "") -> Reading {
 fn refused(text: Str, why: Str) -> Reading { Reading { text, refusal: "{text} {why}" } }
 
 fn Line.read_named(self, number: Int, name: Str, cell: Str) -> Reading {
+  is_settled_by_cell = @meanings(name).size > 1 and not @differ(name, cell)
+  text = @style.position(number * @times, name)
   Reading {
-    ..@read_in(number, name, @style.position(number * @times, name)),
+    ..@read_in(number, if is_settled_by_cell { cell } else { name }, text),
     differs_from_cell: cell != "" and @differ(name, cell),
   }
 }
@@ -138,6 +140,12 @@ fn Line.read_in(self, number: Int, name: Str, text: Str) -> Reading {
   meanings = @meanings(name)
   [index, ..] = meanings else return refused(text, "names a section that isn't on the map")
   if meanings.size > 1 {
+    spots = samples.every_place(@map)
+      .filter(spot => spot.mileage == number and meanings.has(spot.section))
+    if spots is [place, ..] and gaps_with(@map, number).is_empty() and @are_one_spot(spots) {
+      return Reading { text, place }
+    }
+
     return refused(text, "could name more than one section: write {@choices(meanings)}")
   }
 
@@ -146,6 +154,10 @@ fn Line.read_in(self, number: Int, name: Str, text: Str) -> Reading {
   if samples.every_place(@map).has(place) { return Reading { text, place } }
   extent = "{@milepost(section.start)} to {@milepost(section.end)}"
   refused(text, "is outside that section, which runs from {extent}")
+}
+
+fn Line.are_one_spot(self, places: [Place]) -> Bool {
+  places.all(place => measure(@map, places[0], place).yards == 0)
 }
 
 fn Line.choices(self, sections: [Size]) -> Text {
@@ -161,7 +173,7 @@ fn Line.read_bare(self, number: Int, spots: [Place]) -> Reading {
   }
 
   [place, ..] = spots else return refused(text, "isn't in any section of the map")
-  if spots.all(spot => measure(@map, place, spot).yards == 0) { return Reading { text, place } }
+  if @are_one_spot(spots) { return Reading { text, place } }
   refused(text, "is ambiguous: add {choices}")
 }
 

@@ -2,7 +2,7 @@
 import ./locate { Unplaced }
 import ./notation
 import ./old_module { Mileage, OldModule }
-import ./railway { Place, Railway }
+import ./railway { Place, Railway, is_same_but_for_capitals }
 
 // A sentence that says what's wrong with a position.
 pub data Refusal { message: Text }
@@ -30,9 +30,14 @@ pub spec fn was_unreadable(number: [u8]) -> Bool {
 }
 
 // The section that's named for a position, by its own words or else by its row's `section` cell.
-spec fn named_section(text: [u8], row_section: [u8]) -> [u8]? {
-  if section_part(text) is some(own) { return own }
-  if row_section == "" { none } else { row_section }
+// The cell also gives the capitals for words that spell no section exactly.
+spec fn named_section(railway: Railway, text: [u8], row_section: [u8]) -> [u8]? {
+  own = section_part(text) else return if row_section == "" { none } else { row_section }
+  if is_same_but_for_capitals(own, row_section) and not railway.spells(own) {
+    row_section
+  } else {
+    own
+  }
 }
 
 // The place is in the section that's named. If none is, its number isn't in a gap, and no other
@@ -46,7 +51,7 @@ spec fn singles_out(railway: Railway, named: [u8]?, place: Place) -> Bool {
 
 pub spec fn means(railway: Railway, text: [u8], row_section: [u8], place: Place) -> Bool {
   was_read_as(number_part(text), place.mileage)
-    and singles_out(railway, named_section(text, row_section), place)
+    and singles_out(railway, named_section(railway, text, row_section), place)
 }
 
 // The old module can't read its number, or no place that has that number is singled out.
@@ -54,7 +59,10 @@ pub spec fn means_no_place(railway: Railway, text: [u8], row_section: [u8]) -> B
   was_unreadable(number_part(text))
     or any OldModule.read(given) returned mileage {
       given == number_part(text) and every section in 0..railway.sections.size {
-        not singles_out(railway, named_section(text, row_section), Place { section, mileage })
+        not singles_out(railway, named_section(railway, text, row_section), Place {
+          section,
+          mileage,
+        })
       }
     }
 }
@@ -93,6 +101,9 @@ pub fn read(railway: Railway, text: Str, row_section: Str = "") -> Place {
   takes_row_section = own_section is none and row_section != ""
   {
     match own_section {
+      // A name could fit several sections, and the row's cell may say which.
+      some(name) if name.equals_no_case_ascii(row_section) and railway.find_section(name) is none =>
+        locate.in_section(railway, row_section, mileage)
       some(name) => locate.in_section(railway, name, mileage)
       none if takes_row_section => locate.in_section(railway, row_section, mileage)
       none => locate.anywhere(railway, mileage)

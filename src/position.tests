@@ -40,6 +40,31 @@ test "a number that two sections of much the same name have needs one's exact sp
   }
 }
 
+test "a name that fits two sections needs no retyping if they have its number at one spot" {
+  // The twin carries on the quarry's numbers, from 1m.
+  map = samples.valley_with_twin(mileage(1, 0), mileage(4, 0))
+  expect read(map, "40ch in quarry") == place(quarry, 0, 40)
+  expect read(map, "1m in quarry") == place(quarry, 1, 0)
+  expect read(map, "2m", "quarry") == place(twin, 2, 0)
+
+  // These are at two spots, in a gap, and in neither section.
+  number = each("1m 1yd", "3m 43ch", "7m")
+  expect read(map, "{number} in quarry") fails Refusal {
+    message: "{number} in quarry could name more than one section: "
+      + `write "in Quarry" or "in QUARRY"`,
+  }
+}
+
+test "a row's cell says which of two sections a name fits, but never overrules a spelling" {
+  map = samples.valley_with_twin(0, mileage(2, 0))
+  expect read(map, "1m in quarry", "QUARRY") == place(twin, 1, 0)
+  expect read(map, "1m in Quarry", "QUARRY") == place(quarry, 1, 0)
+  expect read(map, "1m in quarry", each("quarry", "Cutting")) fails Refusal { .. }
+  expect read(map, "2m in quarry", "Quarry") fails Refusal {
+    message: "2m in quarry is outside that section, which runs from 0m 00ch to 1m 30ch",
+  }
+}
+
 test "the number is whatever the old module makes of the text before the section" {
   OldModule.read.answer_next(7040)
   expect read(valley(), "four miles in Cutting") == place(cutting, 4, 0)
@@ -82,6 +107,17 @@ test "a section's name may itself have the word in" {
 test "every place reads back as it was written" (plans: List<SectionPlan>) {
   map = samples.planned(plans)
   for spot in samples.every_place(map) { expect read(map, write(map, spot)) == spot }
+}
+
+test "every place reads back in any capitals, unless its name has a twin" (
+  plans: List<SectionPlan>,
+) {
+  map = samples.planned(plans)
+  for spot in samples.every_place(map) {
+    if map.sections.size > 1 and map.sections[spot.section].name is "Main" | "main" { continue }
+    text = write(map, spot)
+    expect read(map, text.upper_ascii()) == spot and read(map, text.lower_ascii()) == spot
+  }
 }
 
 test "no new track makes a number that fell in a gap acceptable" (plans: List<SectionPlan>) {
