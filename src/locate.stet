@@ -1,6 +1,6 @@
 // Finds the one spot on the track that a position means, or says why there isn't one.
 import ./old_module { Mileage }
-import ./railway { Join, Place, Railway }
+import ./railway { Join, Place, Railway, is_same_but_for_capitals }
 import ./route
 import ./track
 
@@ -73,6 +73,22 @@ pub fn in_section(railway: Railway, name: Str, mileage: Mileage) -> Place {
     railway.has(result) and is_singled_out(railway, name, result) and result.mileage == mileage
   }
 
+  // An exact spelling is placed in its own section or nowhere, whatever other names the map has.
+  claim every index, section in railway.sections {
+    if section.name == name {
+      succeeds == covers(railway, index, mileage) and (fails or result.section == index)
+    }
+  }
+
+  // Capitals alone are no reason to refuse, unless the map tells two sections apart by them.
+  claim every index in 0..railway.sections.size {
+    is_only_one = every other in 0..railway.sections.size {
+      is_same_but_for_capitals(railway.sections[other].name, name) == (other == index)
+    }
+
+    if is_only_one and covers(railway, index, mileage) { succeeds and result.section == index }
+  }
+
   named = railway.sections_named(name)
   if named.size > 1 { return among(railway, named, mileage) }
   [section] = named else fail Unplaced.unknown_section
@@ -84,14 +100,46 @@ pub fn in_section(railway: Railway, name: Str, mileage: Mileage) -> Place {
 // For a name that fits several sections. It's held to the same rules as no name at all, but only
 // those sections are looked at.
 fn among(railway: Railway, named: [Size], mileage: Mileage) -> Place {
-  places = named.map(section => Place { section, mileage }).filter(place => railway.has(place))
-  if places is [first, ..]
-      and first_gap_with(railway, mileage) is none
-      and places.all(place => route.distance(railway, first, place) == 0) {
-    return first
+  claim if succeeds {
+    railway.has(result) and result.mileage == mileage and named.has(result.section)
   }
 
-  fail Unplaced.unclear_name(named)
+  claim succeeds
+    == (not is_in_gap(railway, mileage) and any section in named {
+      is_only_spot_among(railway, named, Place { section, mileage })
+    })
+
+  claim if succeeds { is_only_spot_among(railway, named, result) }
+
+  sections = sections_with(railway, mileage).filter(section => named.has(section))
+  [first, ..] = sections else fail Unplaced.unclear_name(named)
+  if first_gap_with(railway, mileage) is not none { fail Unplaced.unclear_name(named) }
+  place = Place { section: first, mileage }
+  for section in sections {
+    other = Place { section, mileage }
+    if route.distance(railway, place, other) > 0 {
+      prove every third in named {
+        not is_only_spot_among(railway, named, Place { section: third, mileage })
+      } by {
+        spot = Place { section: third, mileage }
+        if railway.has(spot) {
+          track.has_no_short_cut(railway, place, other, spot)
+          track.is_symmetric(railway, place, spot)
+        }
+      }
+
+      fail Unplaced.unclear_name(named)
+    }
+  }
+
+  place
+}
+
+spec fn is_only_spot_among(railway: Railway, sections: [Size], place: Place) -> Bool {
+  railway.has(place) and every section in sections {
+    other = Place { ..place, section }
+    not railway.has(other) or track.yards(railway, place, other) == 0
+  }
 }
 
 // For a position with no section. Several sections may have the number where they meet, as when a

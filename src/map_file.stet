@@ -52,6 +52,9 @@ pub fn read(text: Str) -> Railway {
   rows = sheet.rows(text, ["section", "from", "to", "follows", "leaves"], optional: ["note"])
   [first, ..] = rows else fail BadSheet { line: 1, message: "the map has no sections" }
 
+  names = rows.map(row => row.cell("section"))
+  prove every at, name in names { name == sheet.cell_at(text, at, "section") }
+
   var line = first.line
   {
     if first.cell("follows") != "" or first.cell("leaves") != "" { fail BadSection.first_is_joined }
@@ -61,7 +64,10 @@ pub fn read(text: Str) -> Railway {
       invariant every at in 0..=done { is_described(text, railway.sections, at) }
 
       line = row.line
-      railway.add(read_section(row, read_join(railway, rows, row)))
+      join = read_join(railway, names, row)
+      prove every at, section in railway.sections { section.name == names[at] }
+      prove is_written_as(join, railway.sections, text, done + 1)
+      railway.add(read_section(row, join))
     }
 
     railway
@@ -85,33 +91,41 @@ fn read_section(row: Row, join: Join?) -> Section {
   }
 }
 
-fn read_join(railway: Railway, rows: [Row], row: Row) -> Join? {
+fn read_join(railway: Railway, names: [Str], row: Row) -> Join? {
   match (row.cell("follows"), row.cell("leaves")) {
     ("", "") => none
     (name, "") => Join {
       kind: :numbering_break,
-      at: railway.end_of(earlier_section(railway, rows, name)),
+      at: railway.end_of(earlier_section(railway, names, name)),
     }
-    ("", junction) => Join { kind: :junction, at: read_junction(railway, rows, junction) }
+    ("", junction) => Join { kind: :junction, at: read_junction(railway, names, junction) }
     else => fail Refusal { message: "a section can't both follow one and leave one" }
   }
 }
 
 // A junction always names its section, since a later row might repeat its number.
-fn read_junction(railway: Railway, rows: [Row], text: Str) -> Place {
+fn read_junction(railway: Railway, names: [Str], text: Str) -> Place {
   (number, some(name)) = position.split(text)
     else fail Refusal { message: "a junction needs its section, as in 4m 10ch in Cutting" }
 
-  Place { section: earlier_section(railway, rows, name), mileage: position.read_mileage(number) }
+  Place { section: earlier_section(railway, names, name), mileage: position.read_mileage(number) }
 }
 
-// `railway` has only the earlier sections, and `rows` has all of them.
-fn earlier_section(railway: Railway, rows: [Row], name: Str) -> Size {
+// `railway` has only the earlier sections, and `names` is for all of the file's.
+fn earlier_section(railway: Railway, names: [Str], name: Str) -> Size {
+  claim if succeeds {
+    railway.sections.get(result) is some(found)
+      and (found.name == name
+        or (not names.has(name) and every other, section in railway.sections {
+          is_same_but_for_capitals(section.name, name) == (other == result)
+        }))
+  }
+
   if railway.find_section(name) is some(exact) { return exact }
 
   // The exact name of a later section mustn't be taken for an earlier one in other capitals.
   named = railway.sections_named(name)
-  if named.is_empty() or rows.any(row => row.cell("section") == name) {
+  if named.is_empty() or names.has(name) {
     fail Refusal { message: "no earlier section is named \"{name}\"" }
   }
 
