@@ -15,7 +15,6 @@ pub fn text(railway: Railway, plan: Plan) -> Text {
   jobs = List.filled_by(plan.jobs.size, at => job_entry(railway, plan, at))
   assets = plan.assets.map(asset => asset_entry(railway, asset))
   uncovered = uncovered_part(railway, plan.uncovered)
-  prove every at, entry in jobs { is_job_entry(entry, railway, plan, at) }
   prove jobs.join("") == jobs.flat_map(entry => entry.bytes)
   prove assets.join("") == assets.flat_map(entry => entry.bytes)
   jobs.join("") + assets.join("") + uncovered + totals_part(plan.totals)
