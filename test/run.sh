@@ -51,5 +51,12 @@ expect_exit 1 assets map.csv named.csv > out
 test "$(tail -n 1 out)" = '2000 unchanged, 18000 changed, 1 refused'
 grep -q ' is in the gap between 1023m 76ch in S998 and 1024m 02ch in S999$' out
 
+# With no capitals in the map's joins or the register's section cells, the report is the same.
+mv out expected
+sed 's/,S/,s/' map.csv > small_map.csv
+sed 's/,S/,s/' named.csv > small_named.csv
+expect_exit 1 assets small_map.csv small_named.csv > out
+cmp expected out
+
 # A report that couldn't be written mustn't look like a success.
 if [ -w /dev/full ]; then expect_exit 3 distance map.csv 0m 1m > /dev/full; fi
