@@ -50,7 +50,8 @@
 - A `follows` or `leaves` cell has to fit just one earlier section, by its name alone. One that
   exactly spells its own row's name, or a later row's, is refused.
 - Column headings may be in any order or case, other columns are ignored, and blank rows are skipped.
-  A column that's used can't appear twice, and every row that isn't blank needs a cell for each heading.
+  A column that's used can't appear twice, and every row that isn't blank needs a cell for each
+  heading.
 - Only one section may follow another. Any more at that spot are branches.
 - An adjustment corrects the old subtraction, so a gap can add yards and a repeat can take them off.
   That happens only on a route that turns back, as README.md defines it, or that covers no track.

@@ -58,6 +58,19 @@ A number in a gap needs its section too, even if only one section has it, since 
 that was removed. A gap is the numbers strictly between the end of a section and the higher start of
 the one that `follows` it, anywhere on the map. A junction makes no gap.
 
+## How names are matched
+Capitals are ignored wherever a section is named: in a position, in a row's `section` cell, and in the
+map's `follows` and `leaves`. So are those of the word `in`, and `5M 10CH IN CUTTING` is
+`5m 10ch in Cutting`. That's only for A to Z, and the rest of a name has to match exactly: `Tŷ MAWR`
+is `Tŷ Mawr`, but `TŶ MAWR` isn't. Reports spell each name as the map's `section` column does, and a
+refusal quotes what was typed.
+
+A map may have names that differ only in capitals, such as `Loop` and `LOOP`. Each of those spellings
+then means its own section alone. Any other, such as `loop`, fits both, and is never guessed at:
+- If the row's `section` cell spells one of them, the position is in that one.
+- Otherwise it's placed only if those sections have its number at just one spot, and it isn't in a gap.
+- In `follows` or `leaves`, it has to fit just one earlier section, or the map is refused.
+
 ## The map
 A CSV file has a row for each section, which is a stretch of track with no break in its numbers.
 
@@ -95,16 +108,21 @@ These hold for every map and every record, in any run that ends without a crash.
   start of the line and away from it, even if only by stepping over a break or a junction at one end.
 
 **Positions**
-- A position's number is the old module's answer for the text before the first ` in `, and its
-  section is the text after that. With no ` in `, its section is its row's `section` cell, if that's
-  filled.
-- With no section, it's placed if exactly one spot has its number, and that number isn't in a gap.
-  With one, it's placed if that section has the number, and nowhere else. Any other is refused, as
-  is one that the old module can't read.
+- A position's number is the old module's answer for the text before the first ` in `, in any
+  capitals, and its section's name is the text after that. With no ` in `, the name is its row's
+  `section` cell, if that's filled.
+- A name fits the section that it spells exactly. If there's none, it fits each that differs only in
+  the capitals of A to Z, or just the one of those that its row's `section` cell spells.
+- With no name, it's placed if exactly one spot has its number, and that number isn't in a gap. If its
+  name fits one section, it's placed if that section has the number, and nowhere else. If it fits
+  several, it's placed as if it had no name, but only those sections are looked at for the spot. Any
+  other is refused, as is one that the old module can't read.
 
 **Files**
 - A map that's accepted has a section for each row that isn't blank, in order, with that row's name,
-  ends, join and note. Each cell comes from under its own heading.
+  ends, join and note. Each cell comes from under its own heading. A join is to the earlier section
+  that its name spells exactly. Failing that, the name spells no section in the file, and the join is
+  to the only earlier one that it fits.
 - Its sections have different names, their numbers rise, and each joins the track of an earlier one.
   A break is at the end of a section, and only one section follows it.
 
@@ -115,6 +133,8 @@ These hold for every map and every record, in any run that ends without a crash.
   when one of its own positions is, or its `section` cell is filled and they all name other sections.
   Otherwise its entry has its own places, its new figure and, if the old one differs, that and each
   adjustment's amount, in the right miles, chains and yards.
+- A placed position is shown with the map's own spelling of its section, after a small `in`. In the
+  reason for an adjustment or a refusal, that's only tested.
 - `assets` measures from the start of the line, and its first line names that place.
 - A control character in a name or a note is shown as `�`, and the rest of its entry is kept.
 - The counts are those of the entries, and the code is 1 just when something was refused.
@@ -151,5 +171,5 @@ That the C code subtracts correctly, and that any mileage it reads is in range. 
 - The length and the ends of the track that two jobs share.
 - Line numbers.
 
-Random maps and records are also written out as CSV, in several styles. Each command's whole output
-and exit code are then compared with a model that walks the track a yard at a time.
+Random maps and records are also written out as CSV, in several styles and capitals. Each command's
+whole output and exit code are then compared with a model that walks the track a yard at a time.
