@@ -85,6 +85,13 @@ pub fn split(text: Str) -> (Str, Str?) {
   (text[..at], text[at + " in ".size..].trim())
 }
 
+// A name that spells no section exactly could fit several, and the row's cell may say which.
+fn takes_capitals_of(railway: Railway, name: Str, row_section: Str) -> Bool {
+  name != row_section
+    and name.equals_no_case_ascii(row_section)
+    and railway.find_section(name) is none
+}
+
 // A position that names no section is in `row_section`, unless that's empty.
 pub fn read(railway: Railway, text: Str, row_section: Str = "") -> Place {
   claim if succeeds {
@@ -101,8 +108,7 @@ pub fn read(railway: Railway, text: Str, row_section: Str = "") -> Place {
   takes_row_section = own_section is none and row_section != ""
   {
     match own_section {
-      // A name could fit several sections, and the row's cell may say which.
-      some(name) if name.equals_no_case_ascii(row_section) and railway.find_section(name) is none =>
+      some(name) if takes_capitals_of(railway, name, row_section) =>
         locate.in_section(railway, row_section, mileage)
       some(name) => locate.in_section(railway, name, mileage)
       none if takes_row_section => locate.in_section(railway, row_section, mileage)
