@@ -89,7 +89,8 @@ away from the start of the line. A loop or a triangle can't be mapped, and a sec
 down is refused.
 
 ## What's proved
-These hold for every map and every record, in any run that ends without a crash.
+These hold for every map and every record, in any run that ends without a crash. None of them
+covers the words that give the reason for an adjustment or a refusal, which are only tested.
 
 **Distances**
 - Along one route, adjoining distances add up to the whole, to the yard.
@@ -99,10 +100,10 @@ These hold for every map and every record, in any run that ends without a crash.
 - A distance within one section is the old module's figure.
 
 **Explanations**
-- The old figure and the adjustments add up to the new figure.
-- The adjustments are each break and junction on the route and each leg of it that runs backward,
-  once each and in order, and then one more if the ends are numbered in reverse. There are no others,
-  and the size and sign of each follow from its reason.
+- The old figure and the adjustments listed under it, such as `-6ch`, add up to the new figure.
+- There's one adjustment for each break or junction crossed, and one for each section where the route
+  doubles back, in the route's order. One more follows if the ends are numbered in reverse. There are
+  no others, and the size and sign of each follow from its reason.
 - On a route that covers some track and never turns back, a gap takes its length off, a repeat adds
   its own, and nothing is put down to doubling back. A route turns back if it heads both toward the
   start of the line and away from it, even if only by stepping over a break or a junction at one end.
@@ -111,20 +112,23 @@ These hold for every map and every record, in any run that ends without a crash.
 - A position's number is the old module's answer for the text before the first ` in `, in any
   capitals, and its section's name is the text after that. With no ` in `, the name is its row's
   `section` cell, if that's filled.
-- A name fits the section that it spells exactly. If there's none, it fits each that differs only in
-  the capitals of A to Z, or just the one of those that its row's `section` cell spells.
-- With no name, it's placed if exactly one spot has its number, and that number isn't in a gap. If its
-  name fits one section, it's placed if that section has the number, and nowhere else. If it fits
-  several, it's placed as if it had no name, but only those sections are looked at for the spot. Any
-  other is refused, as is one that the old module can't read.
+- A name that spells a section exactly fits that section alone. Any other name fits each section that
+  differs from it only in the capitals of A to Z. But if the row's `section` cell spells one of those
+  exactly, the name fits just that one.
+- A position with no name is placed if exactly one spot has its number, and the number isn't in a gap.
+- A position whose name fits one section is placed there, if that section has its number.
+- A position whose name fits several sections is placed if they have its number at exactly one spot,
+  and the number isn't in a gap.
+- Every other position is refused, as is one that the old module can't read.
 
 **Files**
 - A map that's accepted has a section for each row that isn't blank, in order, with that row's name,
-  ends, join and note. Each cell comes from under its own heading. A join is to the earlier section
-  that its name spells exactly. Failing that, the name spells no section in the file, and the join is
-  to the only earlier one that it fits.
-- Its sections have different names, their numbers rise, and each joins the track of an earlier one.
-  A break is at the end of a section, and only one section follows it.
+  ends, join and note. Each cell comes from under its own heading.
+- Its sections have different names, if only in their capitals. Their numbers rise, and each but the
+  first joins the track of an earlier one. A break is at the end of a section, and only one section
+  follows it.
+- A name in `follows` or `leaves` means the earlier section that it spells exactly. Capitals are
+  ignored only if it spells no section in the file, and it then has to fit just one earlier section.
 
 **Reports**
 - If a command is run and exits with 0 or 1, its standard output is the report for the files and
@@ -133,15 +137,15 @@ These hold for every map and every record, in any run that ends without a crash.
   when one of its own positions is, or its `section` cell is filled and they all name other sections.
   Otherwise its entry has its own places, its new figure and, if the old one differs, that and each
   adjustment's amount, in the right miles, chains and yards.
-- A placed position is shown with the map's own spelling of its section, after a small `in`. In the
-  reason for an adjustment or a refusal, that's only tested.
+- A placed position is shown with the map's own spelling of its section, after a small `in`.
 - `assets` measures from the start of the line, and its first line names that place.
 - A control character in a name or a note is shown as `�`, and the rest of its entry is kept.
-- The counts are those of the entries, and the code is 1 just when something was refused.
+- The last line of `works` or `assets` counts the entries that are unchanged, changed and refused.
+- The exit code is 1 rather than 0 just when something was refused.
 
 **Plans**
-- `plan` reads and refuses the same rows. It prints its four parts in order and nothing else, with
-  the entries that `works` gives the jobs and `assets` the refused assets.
+- `plan` reads and refuses rows as `works` and `assets` do, and gives each job and each refused asset
+  the entry that they would. It prints its four parts in order, and nothing else.
 - An asset is listed under a job just when it's on that job's track, which is to say that going from
   end to end by way of it is no farther. It's listed once, with its own position and its distance
   from the job's `from`. The nearest come first, and ties are in the file's order.
@@ -153,7 +157,7 @@ These hold for every map and every record, in any run that ends without a crash.
   some job, and `Track not covered` is the sum of the stretches. Those last two add up to the whole
   railway.
 - A refused row adds nothing to any length, stretch or list. The last total counts such rows in both
-  files, and the code is 1 just when there are any.
+  files, and the exit code is 1 rather than 0 just when there are any.
 
 The proofs stop at the C code, whose reading of a number they take as given. They also rely on the
 claims of Stet's own libraries, such as how CSV is split into cells.
@@ -166,8 +170,9 @@ That the C code subtracts correctly, and that any mileage it reads is in range. 
   texts and on random longer ones.
 - That a good file or command line is accepted, what's done with a bad one, exit codes 2 and 3, and
   that nothing crashes.
-- The words that give the reason for an adjustment or a refusal, including the positions in them,
-  which gap they name and which sections they offer.
+- The words that give the reason for an adjustment or a refusal, including the positions and notes in
+  them, how they spell a section, whether they call a break a gap or a repeat, which gap they name and
+  which sections they offer.
 - The length and the ends of the track that two jobs share.
 - Line numbers.
 
