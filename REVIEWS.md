@@ -47,3 +47,57 @@ except in the first.
 4. **Should a file with no final line ending be warned of?** It may have been cut short. A last row
    of `Fence,2m 70ch,3m 10ch` that loses its ` 10ch` is measured as 10ch, with exit code 0. But some
    spreadsheets end a whole file that way, and a cut between rows would still not show.
+
+## 2027-01-07, a second review, at c606b45
+One bug found. It takes a character that can't be seen, as text pasted from a web page may have.
+
+### Bug: a no-break space beside the `section` heading puts rows on the wrong track
+Input, where `\302\240` is a no-break space:
+
+    printf 'asset,position,section\302\240\nCrane,1m 35ch,Quarry\n' > assets.csv
+    tmp/main assets sample/map.csv assets.csv
+
+The right answer is to refuse the crane, with exit code 1, as it does if the space is an ordinary one:
+
+    REFUSED: 1m 35ch in Quarry is outside that section, which runs from 0m 00ch to 1m 30ch
+
+Refusing the file would do too. By rule 7 in NOTES.md, a position is never placed outside the section
+that its row names, and the ticket at d45d0d2 gives this very row as one that would send a gang to the
+wrong place. Other columns are meant to be ignored, as in question 3 above, but this heading reads as
+just `section` in a spreadsheet, so nobody who checks the file can see what's wrong.
+
+The program ignored the column with no warning, exited with 0, and printed:
+
+    Crane (line 2): 1m 35ch in Riverside
+      1m 35ch (2,530 yd), unchanged
+
+`plan` likewise put a Quarry job in Riverside, and counted that track as covered. The same happens with
+a zero-width space after the heading, or with a byte-order mark that's doubled or inside its quotes.
+
+### Tried
+- The words that are only tested, against a new model, for 40,000 jobs on 2,000 random maps. They
+  agreed on the kind, places and note of each break and junction, the stretches that double back, the
+  13,498 refusals word for word, and line numbers after blank rows and cells of several lines.
+- The C reader by itself, with address and undefined-behaviour checks on, against a regular expression
+  on 500,000 texts. They agreed. Positions of up to 50 MB were also accepted by the program.
+- The release build: moved, run through a link, with no environment, on one processor, with its
+  standard streams closed, and eight at once.
+- Pausing the C process for 12 s, or replacing the files during a run, left the report the same.
+  Killing either process left no report, and nothing running.
+- Bad command lines, swapped files, UTF-16, Windows-1252, semicolons, bare CR line endings and unquoted
+  inch marks. Each was refused with a reason.
+- Long jobs, with 10,000 assets. `plan` took 2 s for 52 jobs that each cover all of 1,000 sections. For
+  2,000 jobs of any length on 40 sections, it took 5 s and 1.9 GB of memory, and printed 720 MB.
+
+### For the owner to decide
+These follow on from the four above. The map is sample/map.csv.
+
+5. **Should a job be refused if only its `to` leaves out the miles?** Under `job,from,to,section`, the
+   row `Fence,3m 10ch,30ch,Riverside` may be short for 3m 10ch to 3m 30ch, which is 20ch. As README.md
+   says, a missing part is zero, so it's measured back to 0m 30ch as 2m 60ch, with exit code 0.
+6. **Should a no-break space in a cell count as a space?** A position with one between `2m` and `10ch`
+   is refused, and the reason quotes what looks like a good position. A `section` cell that holds only
+   one looks empty, but its row "names a section that isn't on the map".
+7. **Should README.md give the exit codes for a fault in the C process?** If it's killed, the code is
+   101, which isn't listed. If the chainage.foreign folder is missing, it's 2, as for a bad file. Both
+   print a message that says what happened.
