@@ -419,6 +419,41 @@ test "only the capitals of A to Z are ignored" with scenarios {
   })
 }
 
+const no_dittos = `a lone " can't be used as a ditto mark`
+
+test "a map with ditto marks for notes is refused" with scenarios {
+  with_samples(() => {
+    sections = """
+      section,from,to,follows,leaves,note
+      Riverside,0m 00ch,3m 40ch,,,
+      Cutting,3m 46ch,5m 20ch,Riverside,,curve eased
+      Deviation,5m 00ch,8m 00ch,Cutting,,"
+      Quarry,0m 00ch,1m 30ch,,4m 10ch in Cutting,"
+
+      """
+
+    write_file("map.csv", sections)
+    expect run_command(`distance map.csv "0m 10ch" "2m 00ch"`)
+      == failed(2, "map.csv: line 4: {no_dittos}")
+  })
+}
+
+test "jobs with ditto marks in an ignored column give no report" with scenarios {
+  with_samples(() => {
+    jobs = """
+      job,gang,from,to
+      Fence,North,2m 00ch,2m 10ch
+      Drains,",2m 20ch,2m 30ch
+      Ballast,South,2m 40ch,2m 50ch
+      Trees,",3m 00ch,3m 10ch
+
+      """
+
+    write_file("works.csv", jobs.replace("\n", "\r\n"))
+    expect run_command("works map.csv works.csv") == failed(2, "works.csv: line 3: {no_dittos}")
+  })
+}
+
 data Drawn { plans: List<SectionPlan>, scale: Scale, style: Style }
 
 fn with_drawn_map(drawn: Drawn, scene: fn(Line)) {
