@@ -36,6 +36,17 @@ spec fn cell_under(headings: [List<u8>], cells: [List<u8>], column: [u8]) -> [u8
   cell.trim()
 }
 
+// The cell holds both a comma and a line break, and only spaces and tabs come before one of them.
+spec fn is_between_dittos(cell: [u8]) -> Bool {
+  cell.has(',') and (cell.has('\n') or cell.has('\r')) and any at, byte in cell {
+    byte is ',' | '\n' | '\r' and every earlier in 0..at { cell[earlier] is ' ' | '\t' }
+  }
+}
+
+spec fn has_no_dittos(cells: [List<u8>]) -> Bool {
+  every cell in cells { not is_between_dittos(cell) }
+}
+
 // Whether this is that row of the file.
 pub spec fn Row.is_at(self, text: Str, row: Int) -> Bool {
   every column, cell in @cells { cell == cell_at(text, row, column) }
@@ -52,6 +63,11 @@ pub fn rows(text: Str, required: [Str], optional: [Str] = []) -> List<Row> {
   // No row is lost, repeated or moved, and each cell comes from under its own heading.
   claim if succeeds {
     result.size == row_count(text) and every at, row in result { row.is_at(text, at) }
+  }
+
+  // Nor is a row hidden between two ditto marks, even in the headings or an ignored column.
+  claim if succeeds {
+    every cells in grid(text) { has_no_dittos(cells) }
   }
 
   var reader = csv.reader(text, ',')

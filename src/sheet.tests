@@ -31,3 +31,24 @@ test "a row that's short or long stops the file, so no cell is read from the wro
     message: "a row has a different number of cells than the header",
   }
 }
+
+// A cell as someone might type it into a text file.
+table Typed    | text: Str {
+  empty        | ""
+  word         | "North"
+  ditto        | "\""
+  padded_ditto | "\" \t"
+  inset_ditto  | " \""
+  remark       | "\"Rusty, seized.\nPaint it.\""
+}
+
+test "a sheet that's typed by hand is refused, or has every row" (
+  around_jobs: [(Typed, Typed); 3],
+) {
+  ending = each("\n", "\r\n")
+  var text = "gang,job,note{ending}"
+  for at, (gang, note) in around_jobs { text.add("{gang.text},Job {at},{note.text}{ending}") }
+
+  found = rows(text, ["job"]) catch _ { return }
+  expect found.map(row => copy row.cell("job")) == ["Job 0", "Job 1", "Job 2"]
+}
