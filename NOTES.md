@@ -26,6 +26,7 @@
 12. Nobody has to retype a position just because of its capitals, unless placing it would break
     rule 3, 4 or 7. That takes a map with names that differ only in capitals.
 13. A placed position is always shown with the map's own spelling of its section.
+14. No section, job or asset is lost between two ditto marks.
 
 ## Other rules
 - A section includes both of its ends, so both ends of a repeat are ambiguous, and both sides of a

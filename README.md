@@ -88,6 +88,15 @@ So the map is a tree, with one route between any two places, and each section's 
 away from the start of the line. A loop or a triangle can't be mapped, and a section that counts
 down is refused.
 
+## How files are read
+A file that's refused gives no report, and is named with the line that's at fault.
+
+**Ditto marks.** CSV takes two lone `"` for the quotes around one cell, which would swallow the rows
+between them. So a file is refused if any cell, even in an ignored column, holds both a comma and a
+line break, and begins with one of them after any spaces or tabs. Other cells of several lines are
+welcome. That means that a mark with something else after it, as in `" again`, isn't noticed, and `""`
+is just an empty cell.
+
 ## What's proved
 These hold for every map and every record, in any run that ends without a crash. None of them
 covers the words that give the reason for an adjustment or a refusal, which are only tested.
@@ -122,6 +131,7 @@ covers the words that give the reason for an adjustment or a refusal, which are 
 - Every other position is refused, as is one that the old module can't read.
 
 **Files**
+- No file that's accepted has a cell that looks like ditto marks, by the rule above.
 - A map that's accepted has a section for each row that isn't blank, in order, with that row's name,
   ends, join and note. Each cell comes from under its own heading.
 - Its sections have different names, if only in their capitals. Their numbers rise, and each but the
@@ -170,6 +180,7 @@ That the C code subtracts correctly, and that any mileage it reads is in range. 
   texts and on random longer ones.
 - That a good file or command line is accepted, what's done with a bad one, exit codes 2 and 3, and
   that nothing crashes.
+- That the rule for ditto marks is enough to keep a row from being lost between two of them.
 - The words that give the reason for an adjustment or a refusal, including the positions and notes in
   them, how they spell a section, whether they call a break a gap or a repeat, which gap they name and
   which sections they offer.

@@ -1,6 +1,8 @@
 // Reads the CSV files that the railway keeps in its spreadsheets.
 import csv
 
+const blanks = ascii_set(" \t")
+
 // A fault that stops the whole file from being used.
 pub data BadSheet { line: Size, message: Text }
 
@@ -96,6 +98,7 @@ pub fn rows(text: Str, required: [Str], optional: [Str] = []) -> List<Row> {
     invariant found.size <= row_count(text)
     invariant filled_rows(reader.remaining()) == grid(text)[min(found.size + 1, grid(text).size)..]
     invariant every at, row in found { row.is_at(text, at) }
+    invariant every at in 0..min(found.size + 1, grid(text).size) { has_no_dittos(grid(text)[at]) }
 
     if reader.row.size != headings.size { fail malformed(reader.line, :wrong_cell_count) }
     prove as_bytes(reader.row) == grid(text)[found.size + 1]
@@ -118,15 +121,30 @@ fn next_filled(edit reader: csv.Reader) -> Bool {
   }
 
   claim if succeeds and not result { filled_rows(reader.remaining()).is_empty() }
+  claim if succeeds and result { has_no_dittos(as_bytes(reader.row)) }
 
   while reader.next() catch problem { fail malformed(problem.line, problem.kind) } {
     invariant reader.separator_byte() == ',' and not reader.is_exact()
     invariant filled_rows(reader.remaining()) == filled_rows((old reader).remaining())
 
+    if reader.row.any(cell => looks_like_dittos(cell)) {
+      fail BadSheet { line: reader.line, message: "a lone \" can't be used as a ditto mark" }
+    }
+
     if not reader.row.all(cell => cell.is_blank()) { return true }
   }
 
   false
+}
+
+// CSV reads two ditto marks as the quotes around one cell, which swallows the rows between them.
+// That cell begins with the comma or the line break that should have ended the first mark's.
+fn looks_like_dittos(cell: Str) -> Bool {
+  claim result == is_between_dittos(cell)
+
+  cell.trim_start_chars(blanks).get(0) is some(',' | '\n' | '\r')
+    and cell.has(',')
+    and (cell.has('\n') or cell.has('\r'))
 }
 
 fn pick_cells(row: [Text], headings: [Text], columns: [Str]) -> Map<Text, Text> {

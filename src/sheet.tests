@@ -32,6 +32,24 @@ test "a row that's short or long stops the file, so no cell is read from the wro
   }
 }
 
+const no_dittos = `a lone " can't be used as a ditto mark`
+
+test "a cell that looks like ditto marks is refused at the line where its row starts" {
+  cell = each(",\n", "\n,", " \t,a\nb", "\t \r\na,b", "\ra,b", ",a\r")
+  expect rows("job,note\n\n\"A\nnorth\",\"{cell}\"\n", ["job"]) fails BadSheet {
+    line: 3,
+    message: no_dittos,
+  }
+
+  expect rows("\njob,\"{cell}\"\n", ["job"]) fails BadSheet { line: 2, message: no_dittos }
+}
+
+test "any other cell may have commas and line breaks" {
+  cell = each("a,\nb", " a\n,", "\nLocked", " \r\n", ", north", "\",\n")
+  found = rows("job,note\nA,\"{cell.replace("\"", "\"\"")}\"\n", ["job", "note"])
+  expect found.map(row => copy row.cell("note")) == [cell.trim()]
+}
+
 // A cell as someone might type it into a text file.
 table Typed    | text: Str {
   empty        | ""
