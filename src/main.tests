@@ -454,6 +454,38 @@ test "jobs with ditto marks in an ignored column give no report" with scenarios 
   })
 }
 
+test "an unseen character doesn't hide a column" with scenarios {
+  with_samples(() => {
+    register = """
+      \u{feff}\u{feff}asset,\u{a0} Position\u{200b},section\u{a0},Rail section,remarks
+      Crane,1m 35ch,Quarry,bullhead,"Rusty, seized.
+      Inspect, then paint."
+      Hut,0m 30ch,Quarry,flat bottom,"
+      Locked"
+
+      """
+
+    write_file("assets.csv", register)
+    expect run_command("assets map.csv assets.csv") == CommandResult {
+      exit_code: 1,
+      stdout: """
+        Distances are from the start of the line, 0m 00ch in Riverside.
+
+        Crane (line 2)
+          REFUSED: 1m 35ch in Quarry is outside that section, which runs from 0m 00ch to 1m 30ch
+
+        Hut (line 4): 0m 30ch in Quarry
+          4m 34ch (7,788 yd), was 30ch (660 yd)
+                -6ch  gap: 3m 40ch in Riverside is 3m 46ch in Cutting (curve eased)
+            +4m 10ch  junction: 4m 10ch in Cutting is 0m 00ch in Quarry
+
+        0 unchanged, 1 changed, 1 refused
+
+        """,
+    }
+  })
+}
+
 data Drawn { plans: List<SectionPlan>, scale: Scale, style: Style }
 
 fn with_drawn_map(drawn: Drawn, scene: fn(Line)) {

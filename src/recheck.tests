@@ -221,6 +221,12 @@ test "a section cell agrees with a position that names the same unknown section"
     == "Hut (line 2)\n  REFUSED: 1m in north names a section that isn't on the map\n"
 }
 
+test "a row is held to its section, though that heading ends with an unseen space" {
+  expect assets(valley(), "asset,position,section\u{a0}\nCrane,1m 35ch,Quarry\n")
+    .text()
+    .contains("REFUSED: 1m 35ch in Quarry is outside that section")
+}
+
 test "a section cell doesn't change why a number is unreadable" {
   number = each("", "1m 80ch", "1m in", "in Quarry")
   expect assets(valley(), "asset,position,section\nCrane,{number},Quarry\n").text()
