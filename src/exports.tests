@@ -8,6 +8,7 @@ pub data Style {
   columns_rotated: Turn,
   has_capitals: Bool,
   has_padding: Bool,
+  has_pasted_headings: Bool,
   has_blank_rows: Bool,
   is_from_windows: Bool,
 }
@@ -30,7 +31,11 @@ fn Style.line(self, cells: [Text]) -> Text {
 
 // Adds a column of mileages that should be ignored.
 pub fn Style.sheet(self, headings: [Text], rows: [List<Text>]) -> Text {
-  names = headings.map(heading => if @has_capitals { heading.upper_ascii() } else { heading })
+  names = headings.map(heading => {
+    name = if @has_capitals { heading.upper_ascii() } else { heading }
+    if @has_pasted_headings { "\u{feff}{name}\u{200b}\u{a0}" } else { name }
+  })
+
   var text = if @is_from_windows { "\u{feff}" } else { "" }
   text.add(@line(names + ["from (old)"]))
   for row in rows { text.add(@line(row + ["1m"])) }

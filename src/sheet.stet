@@ -24,12 +24,31 @@ spec fn grid(text: Str) -> [List<List<u8>>] { filled_rows(csv.without_bom(text, 
 
 pub spec fn row_count(text: Str) -> Int { max(grid(text).size - 1, 0) }
 
+// Takes whitespace, no-break spaces, zero-width spaces and byte-order marks off both ends.
+spec fn unpadded(heading: [u8]) -> [u8] {
+  decreases heading.size
+
+  inner = heading.trim()
+  if inner.starts_with("\u{a0}") { return unpadded(inner[2..]) }
+  if inner.starts_with("\u{200b}") or inner.starts_with("\u{feff}") { return unpadded(inner[3..]) }
+  if inner.ends_with("\u{a0}") { return unpadded(inner[..inner.size - 2]) }
+  if inner.ends_with("\u{200b}") or inner.ends_with("\u{feff}") {
+    return unpadded(inner[..inner.size - 3])
+  }
+
+  inner
+}
+
+spec fn column_names(text: Str) -> [List<u8>] {
+  headings = grid(text).first() else return []
+  headings.map(heading => unpadded(heading).lower_ascii())
+}
+
 // What a file says in one row, counting from 0, under a heading. It's empty if there's no such
 // cell.
 pub spec fn cell_at(text: Str, row: Int, column: [u8]) -> [u8] {
-  headings = grid(text).first() else return []
   cells = grid(text).get(row + 1) else return []
-  cell_under(headings.map(heading => heading.trim().lower_ascii()), cells, column)
+  cell_under(column_names(text), cells, column)
 }
 
 spec fn cell_under(headings: [List<u8>], cells: [List<u8>], column: [u8]) -> [u8] {
@@ -88,9 +107,7 @@ pub fn rows(text: Str, required: [Str], optional: [Str] = []) -> List<Row> {
     }
   }
 
-  prove if grid(text).size > 0 {
-    as_bytes(headings) == grid(text)[0].map(heading => heading.trim().lower_ascii())
-  }
+  prove as_bytes(headings) == column_names(text)
 
   var found = List<Row>()
   while next_filled(edit reader) {

@@ -70,3 +70,21 @@ test "a sheet that's typed by hand is refused, or has every row" (
   found = rows(text, ["job"]) catch _ { return }
   expect found.map(row => copy row.cell("job")) == ["Job 0", "Job 1", "Job 2"]
 }
+
+table Unseen      | text: Str {
+  space           | " "
+  tab             | "\t"
+  line_break      | "\r\n"
+  no_break_space  | "\u{a0}"
+  zero_width      | "\u{200b}"
+  byte_order_mark | "\u{feff}"
+}
+
+fn padded(before: [Unseen], text: Str, after: [Unseen]) -> Text {
+  "{before.map(pad => pad.text).join("")}{text}{after.map(pad => pad.text).join("")}"
+}
+
+test "a heading is read as it looks" (before: List<Unseen>, after: List<Unseen>) {
+  found = rows("job,\"{padded(before, "Note", after)}\"\nA,wet\n", ["job"], ["note"])
+  expect found[0].cell("note") == "wet"
+}
