@@ -97,6 +97,10 @@ line break, and begins with one of them after any spaces or tabs. Other cells of
 welcome. That means that a mark with something else after it, as in `" again`, isn't noticed, and `""`
 is just an empty cell.
 
+**Headings.** No-break spaces, zero-width spaces and byte-order marks are ignored at either end of a
+heading, in any mix with ordinary spaces. They still count in the middle of a heading, and anywhere in
+a cell, and so does any other character that can't be seen.
+
 ## What's proved
 These hold for every map and every record, in any run that ends without a crash. None of them
 covers the words that give the reason for an adjustment or a refusal, which are only tested.
@@ -132,8 +136,10 @@ covers the words that give the reason for an adjustment or a refusal, which are 
 
 **Files**
 - No file that's accepted has a cell that looks like ditto marks, by the rule above.
+- Each cell comes from under its own heading, whatever spaces, no-break spaces, zero-width spaces or
+  byte-order marks are at that heading's ends.
 - A map that's accepted has a section for each row that isn't blank, in order, with that row's name,
-  ends, join and note. Each cell comes from under its own heading.
+  ends, join and note.
 - Its sections have different names, if only in their capitals. Their numbers rise, and each but the
   first joins the track of an earlier one. A break is at the end of a section, and only one section
   follows it.

@@ -93,7 +93,7 @@ pub fn rows(text: Str, required: [Str], optional: [Str] = []) -> List<Row> {
 
   var reader = csv.reader(text, ',')
   headings = if next_filled(edit reader) {
-    reader.row.map(heading => heading.trim().lower_ascii())
+    reader.row.map(heading => trim_heading(heading).lower_ascii())
   } else {
     []
   }
@@ -123,6 +123,25 @@ pub fn rows(text: Str, required: [Str], optional: [Str] = []) -> List<Row> {
   }
 
   found
+}
+
+// Text that's pasted into a heading can bring characters that nobody can see.
+fn trim_heading(heading: Str) -> Str {
+  claim result == unpadded(heading)
+
+  var rest = heading
+  loop {
+    invariant unpadded(rest) == unpadded(heading)
+
+    inner = rest.trim()
+    rest = inner.strip_prefix("\u{a0}")
+      else inner.strip_prefix("\u{200b}")
+      else inner.strip_prefix("\u{feff}")
+      else inner.strip_suffix("\u{a0}")
+      else inner.strip_suffix("\u{200b}")
+      else inner.strip_suffix("\u{feff}")
+      else return inner
+  }
 }
 
 spec fn as_bytes(row: [Text]) -> [List<u8>] { row.map(cell => cell.bytes) }

@@ -88,3 +88,13 @@ test "a heading is read as it looks" (before: List<Unseen>, after: List<Unseen>)
   found = rows("job,\"{padded(before, "Note", after)}\"\nA,wet\n", ["job"], ["note"])
   expect found[0].cell("note") == "wet"
 }
+
+test "unseen characters are ignored only at the ends of a heading" {
+  pad = each("\u{a0}", "\u{200b}", "\u{feff}")
+  expect rows("job\n{pad}A{pad}\n", ["job"])[0].cell("job") == "{pad}A{pad}"
+  expect rows("j{pad}ob\n", ["job"]) fails BadSheet { line: 1, message: `there's no "job" column` }
+  expect rows("job,job{pad}\n", ["job"]) fails BadSheet {
+    line: 1,
+    message: "two columns have the same name",
+  }
+}
