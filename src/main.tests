@@ -486,6 +486,20 @@ test "an unseen character doesn't hide a column" with scenarios {
   })
 }
 
+test "records give no report if a heading might be the section column's" with scenarios {
+  with_samples(() => {
+    advice = `might be the section column: rename it, or add a "section" column`
+    register = "asset,position, Section name ,TRACK SECTION\nCrane,1m 35ch,Quarry,Quarry\n"
+    write_file("assets.csv", register)
+    expect run_command("assets map.csv assets.csv")
+      == failed(2, "assets.csv: line 1: \"Section name\" {advice}")
+
+    write_file("works.csv", "\njob,from,to,\u{a0} SubSECTIONs\u{200b}\n")
+    expect run_command(each("works map.csv works.csv", "plan map.csv works.csv assets.csv"))
+      == failed(2, "works.csv: line 2: \"SubSECTIONs\" {advice}")
+  })
+}
+
 data Drawn { plans: List<SectionPlan>, scale: Scale, style: Style }
 
 fn with_drawn_map(drawn: Drawn, scene: fn(Line)) {
