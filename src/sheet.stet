@@ -44,6 +44,11 @@ spec fn column_names(text: Str) -> [List<u8>] {
   headings.map(heading => unpadded(heading).lower_ascii())
 }
 
+spec fn has_section_in_a_heading(text: Str) -> Bool {
+  headings = grid(text).first() else return false
+  any heading in headings { heading.lower_ascii().contains("section") }
+}
+
 // What a file says in one row, counting from 0, under a heading. It's empty if there's no such
 // cell.
 pub spec fn cell_at(text: Str, row: Int, column: [u8]) -> [u8] {
@@ -89,6 +94,11 @@ pub fn rows(text: Str, required: [Str], optional: [Str] = []) -> List<Row> {
   // Nor is a row hidden between two ditto marks, even in the headings or an ignored column.
   claim if succeeds {
     every cells in grid(text) { has_no_dittos(cells) }
+  }
+
+  // A file that seems to give its rows' sections is never read as if it gave none.
+  claim if succeeds and has_section_in_a_heading(text) {
+    any name in column_names(text) { name == "section" }
   }
 
   var reader = csv.reader(text, ',')
