@@ -27,6 +27,7 @@
     rule 3, 4 or 7. That takes a map with names that differ only in capitals.
 13. A placed position is always shown with the map's own spelling of its section.
 14. No section, job or asset is lost between two ditto marks.
+15. A file with `section` in a heading is either refused, or has its `section` column read.
 
 ## Other rules
 - A section includes both of its ends, so both ends of a repeat are ambiguous, and both sides of a
@@ -50,9 +51,10 @@
   at just one spot, and it isn't in a gap. The refusal offers them all, in the map's order.
 - A `follows` or `leaves` cell has to fit just one earlier section, by its name alone. One that
   exactly spells its own row's name, or a later row's, is refused.
-- Column headings may be in any order or case, other columns are ignored, and blank rows are skipped.
-  A column that's used can't appear twice, and every row that isn't blank needs a cell for each
-  heading.
+- Column headings may be in any order or case, other columns are ignored as far as rules 14 and 15
+  allow, and blank rows are skipped. A column that's used can't appear twice, even with different
+  unseen characters at its ends, and every row that isn't blank needs a cell for each heading.
+- A column that's missing or repeated is reported before a heading that might be the section column.
 - Only one section may follow another. Any more at that spot are branches.
 - An adjustment corrects the old subtraction, so a gap can add yards and a repeat can take them off.
   That happens only on a route that turns back, as README.md defines it, or that covers no track.

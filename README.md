@@ -101,6 +101,11 @@ is just an empty cell.
 heading, in any mix with ordinary spaces. They still count in the middle of a heading, and anywhere in
 a cell, and so does any other character that can't be seen.
 
+**The `section` column.** If a file of jobs or assets has none, but a heading contains `section` in
+any capitals, as `Section name` does, the file is refused. Rename that column, or add a `section`
+column, beside which such headings are ignored. A column headed `Branch` or `Sect.` is always ignored,
+with no warning.
+
 ## What's proved
 These hold for every map and every record, in any run that ends without a crash. None of them
 covers the words that give the reason for an adjustment or a refusal, which are only tested.
@@ -138,6 +143,7 @@ covers the words that give the reason for an adjustment or a refusal, which are 
 - No file that's accepted has a cell that looks like ditto marks, by the rule above.
 - Each cell comes from under its own heading, whatever spaces, no-break spaces, zero-width spaces or
   byte-order marks are at that heading's ends.
+- A file with `section` in a heading, in any capitals, is refused or has its `section` column read.
 - A map that's accepted has a section for each row that isn't blank, in order, with that row's name,
   ends, join and note.
 - Its sections have different names, if only in their capitals. Their numbers rise, and each but the

@@ -117,6 +117,8 @@ pub fn rows(text: Str, required: [Str], optional: [Str] = []) -> List<Row> {
     }
   }
 
+  if not headings.has("section") { refuse_section_lookalike(reader.row, reader.line) }
+
   prove as_bytes(headings) == column_names(text)
 
   var found = List<Row>()
@@ -133,6 +135,16 @@ pub fn rows(text: Str, required: [Str], optional: [Str] = []) -> List<Row> {
   }
 
   found
+}
+
+// If such a column were ignored, its rows could be placed outside the sections that it names.
+fn refuse_section_lookalike(headings: [Text], line: Size) {
+  lookalike = headings.first_where(heading => heading.lower_ascii().contains("section")) else return
+  fail BadSheet {
+    line,
+    message: "\"{trim_heading(lookalike)}\" might be the section column: "
+      + `rename it, or add a "section" column`,
+  }
 }
 
 // Text that's pasted into a heading can bring characters that nobody can see.
