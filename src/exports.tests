@@ -3,10 +3,11 @@ import ./railway { Railway }
 
 type Turn = Int where 0 <= it <= 7
 
-// None of this should change what a file means.
+// None of this should change what a file means, though a job's `to` may need its zero miles.
 pub data Style {
   columns_rotated: Turn,
   has_capitals: Bool,
+  drops_zero_miles: Bool,
   has_padding: Bool,
   has_pasted_headings: Bool,
   has_blank_rows: Bool,
@@ -42,9 +43,12 @@ pub fn Style.sheet(self, headings: [Text], rows: [List<Text>]) -> Text {
   text
 }
 
+pub fn Style.drops_miles_of(self, mileage: Int) -> Bool { @drops_zero_miles and mileage < 1760 }
+
 pub fn Style.number(self, mileage: Int) -> Text {
   (miles, chains, yards) = (mileage / 1760, mileage / 22 % 80, mileage % 22)
-  if @has_capitals { "{miles}M{chains}CH{yards}YD" } else { "{miles}m {chains}ch {yards}yd" }
+  text = "{if @drops_miles_of(mileage) { "" } else { "{miles}m " }}{chains}ch {yards}yd"
+  if @has_capitals { text.upper_ascii().replace(" ", "") } else { text }
 }
 
 pub fn Style.position(self, mileage: Int, section: Str) -> Text {

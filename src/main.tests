@@ -619,12 +619,13 @@ fn write_works(line: Line, last: LastColumn, jobs: [(Written, Written, Beside)])
   var written = List<Record>(), rows = List<List<Text>>()
   for at, (from, to, beside) in jobs {
     cell = if last is :section { line.cell(beside) } else { "" }
+    start = line.read(from, cell)
 
     // Names are reused, since nothing says that they can't be.
     job = Record {
       name: "Job {at % 3}",
-      from: line.read(from, cell),
-      to: line.read(to, cell),
+      from: start,
+      to: line.read_to(start, to, cell),
       section: cell,
     }
 

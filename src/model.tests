@@ -124,6 +124,14 @@ pub fn Line.read(self, written: Written, cell: Str = "") -> Reading {
   }
 }
 
+// A job's `to`, which can depend on its `from`.
+pub fn Line.read_to(self, from: Reading, written: Written, cell: Str) -> Reading {
+  to = @read(written, cell)
+  (some(start), some(_), :bare(number)) = (from.place, to.place, written) else return to
+  if start.mileage * @times < 1760 or not @style.drops_miles_of(number * @times) { return to }
+  refused(to.text, "leaves out its miles: write them, even if they're 0m")
+}
+
 fn refused(text: Str, why: Str) -> Reading { Reading { text, refusal: "{text} {why}" } }
 
 fn Line.read_named(self, number: Int, name: Str, cell: Str) -> Reading {

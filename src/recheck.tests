@@ -233,6 +233,22 @@ test "a section cell doesn't change why a number is unreadable" {
     == assets(valley(), "asset,position\nCrane,{number}\n").text()
 }
 
+type Mile = Int where 0 <= it <= 3
+type Chain = Int where 0 <= it <= 79
+
+test "a job within one mile is refused or measured in full, if only its from gives that mile" (
+  mile: Mile,
+  from: Chain,
+  to: Chain,
+) {
+  end = each("{to}ch", "{to} CH 5YD", "{to % 22}yd")
+  section = each("", "Riverside")
+  start = "job,section,from,to\nFence,{section},{mile}m {from}ch"
+  shortened = works(valley(), "{start},{end}\n")
+  expect shortened.has_refusals()
+    or shortened.text() == works(valley(), "{start},{mile}m {end}\n").text()
+}
+
 test "the line needn't start at milepost zero" {
   map = Railway(Section { name: "Main", start: mileage(12, 40), end: mileage(20, 0), join: none })
   expect assets(map, "asset,position\nBridge,13m\n").text().contains("40ch (880 yd), unchanged")

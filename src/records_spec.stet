@@ -8,7 +8,13 @@ spec fn disagrees(railway: Railway, written: [u8], section: [u8]) -> Bool {
   section != "" and (are_two_sections or not is_same_but_for_capitals(name, section))
 }
 
-// A job is refused if both ends disagree with its `section` cell, or either has no place.
+// The job starts at 1m or more, and its end is written with neither miles nor a section.
+spec fn is_shortened(from: Place, end: [u8]) -> Bool {
+  from.mileage >= 1760 and not (end.has('m') or end.has('M')) and position.section_part(end) is none
+}
+
+// A job is refused if both ends disagree with its `section` cell, either has no place, or its end
+// is shortened.
 spec fn places_job(
   placing: Placing<Ends>,
   railway: Railway,
@@ -21,9 +27,13 @@ spec fn places_job(
     :refused(_) => is_contradicted
       or position.means_no_place(railway, start, section)
       or position.means_no_place(railway, end, section)
+      or any from: Place {
+        position.means(railway, start, section, from) and is_shortened(from, end)
+      }
     :placed(ends) => not is_contradicted
       and position.means(railway, start, section, ends.from)
       and position.means(railway, end, section, ends.to)
+      and not is_shortened(ends.from, end)
   }
 }
 
