@@ -43,6 +43,7 @@
   unless its number is unreadable.
 - A row that contradicts its `section` cell is given that reason alone, even if a number in it is
   unreadable or a section that it names isn't on the map.
+- A job is told that its `to` leaves out its miles only if there's no other reason to refuse it.
 - The report always names the section that was used.
 - The capitals of A to Z are ignored in the word `in`, and wherever a section is named. But a name
   that's spelled exactly as a section's means that section alone.

@@ -54,6 +54,11 @@ assets takes well under a second, and one with ten times as many of each up to h
 Write `5m 10ch`, or `5m 10ch 11yd`, with 80 chains to the mile and 22 yards to the chain. A part that
 is zero may be left out. If a number occurs twice, name its section: `5m 10ch in Deviation`.
 
+A job whose `from` is 1m or more is refused if its `to` leaves out the miles and names no section in
+its own words, since `3m 10ch` to `30ch` may be short for `3m 30ch`. A `section` cell doesn't settle
+that, but `0m 30ch` and `30ch in Quarry` are placed. Anywhere else, missing miles are zero: in a
+job's `from`, an asset, the map and `distance`.
+
 A number in a gap needs its section too, even if only one section has it, since it may mean track
 that was removed. A gap is the numbers strictly between the end of a section and the higher start of
 the one that `follows` it, anywhere on the map. A junction makes no gap.
@@ -156,8 +161,9 @@ covers the words that give the reason for an adjustment or a refusal, which are 
 - If a command is run and exits with 0 or 1, its standard output is the report for the files and
   positions that it was given, and nothing else. `distance` prints none if it refuses a position.
 - `works` and `assets` have an entry for each row that isn't blank, in order. A row is refused just
-  when one of its own positions is, or its `section` cell is filled and they all name other sections.
-  Otherwise its entry has its own places, its new figure and, if the old one differs, that and each
+  when one of its own positions is, or its `section` cell is filled and they all name other sections,
+  or it's a job from 1m or more whose `to` has no `m` or `M` and names no section.
+- Any other row's entry has its own places, its new figure and, if the old one differs, that and each
   adjustment's amount, in the right miles, chains and yards.
 - A placed position is shown with the map's own spelling of its section, after a small `in`.
 - `assets` measures from the start of the line, and its first line names that place.

@@ -2,7 +2,7 @@
 import ./old_module { Mileage }
 
 const yards_per_chain = 22
-const yards_per_mile = 80 * yards_per_chain
+pub const yards_per_mile = 80 * yards_per_chain
 
 data Parts { miles: Int, chains: Int, yards: Int }
 

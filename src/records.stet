@@ -2,6 +2,7 @@
 // rest.
 part records_spec
 
+import ./notation
 import ./position
 import ./railway { Place, Railway, is_same_but_for_capitals }
 import ./sheet
@@ -44,6 +45,11 @@ fn contradiction(railway: Railway, section: Str, positions: [Str]) -> Text? {
   "the section column says \"{section}\", but no position in the row does"
 }
 
+// For a position that the old module has read, where an m can only stand for miles.
+fn has_no_miles_or_section(written: Str) -> Bool {
+  not written.has('m') and not written.has('M') and position.split(written).1 is none
+}
+
 fn place_job(railway: Railway, start: Str, end: Str, section: Str) -> Placing<Ends> {
   claim places_job(result, railway, start, end, section)
 
@@ -54,6 +60,12 @@ fn place_job(railway: Railway, start: Str, end: Str, section: Str) -> Placing<En
   ends.push(position.read(railway, start, section)) catch refusal { reasons.push(refusal.message) }
   ends.push(position.read(railway, end, section)) catch refusal { reasons.push(refusal.message) }
   [from, to] = ends else return refused(reasons)
+
+  // After `3m 10ch`, `30ch` is more likely to be short for `3m 30ch` than for `0m 30ch`.
+  if from.mileage >= notation.yards_per_mile and has_no_miles_or_section(end) {
+    return refused(["{end} leaves out its miles: write them, even if they're 0m"])
+  }
+
   :placed(Ends { from, to })
 }
 
