@@ -585,6 +585,37 @@ test "plan counts no track for a job whose to leaves out its miles" with scenari
   })
 }
 
+test "a map is refused if two names differ only in the capitals of A to Z" with scenarios {
+  with_samples(() => {
+    sections = """
+      section,from,to,follows,leaves
+      Main,0m,5m,,
+      Loop,0m,2m,,1m in Main
+      LOOP,0m,1m,,3m in Main
+      """
+
+    write_file("map.csv", sections)
+    write_file("assets.csv", "asset,position\nHUT,40CH IN LOOP\n")
+    expect run_command("assets map.csv assets.csv")
+      == failed(2, "map.csv: line 4: an earlier section has the same name")
+  })
+}
+
+test "two names differ if any other letter's capitals do" with scenarios {
+  with_samples(() => {
+    sections = """
+      section,from,to,follows,leaves
+      Tŷ Mawr,0m,5m,,
+      TŶ Mawr,0m,2m,,1m in Tŷ MAWR
+      """
+
+    write_file("map.csv", sections)
+    expect run_command(`distance map.csv "1M 10CH IN TŶ MAWR" "30ch in tŶ mawr"`) == CommandResult {
+      stdout: "1m 10ch in TŶ Mawr to 0m 30ch in TŶ Mawr\n  60ch (1,320 yd), unchanged\n",
+    }
+  })
+}
+
 data Drawn { plans: List<SectionPlan>, scale: Scale, style: Style }
 
 fn with_drawn_map(drawn: Drawn, scene: fn(Line)) {
