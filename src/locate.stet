@@ -80,13 +80,11 @@ pub fn in_section(railway: Railway, name: Str, mileage: Mileage) -> Place {
     }
   }
 
-  // Capitals alone are no reason to refuse, unless the map tells two sections apart by them.
-  claim every index in 0..railway.sections.size {
-    is_only_one = every other in 0..railway.sections.size {
-      is_same_but_for_capitals(railway.sections[other].name, name) == (other == index)
+  // So is that name in any other capitals.
+  claim every index, section in railway.sections {
+    if is_same_but_for_capitals(section.name, name) {
+      succeeds == covers(railway, index, mileage) and (fails or result.section == index)
     }
-
-    if is_only_one and covers(railway, index, mileage) { succeeds and result.section == index }
   }
 
   named = railway.sections_named(name)

@@ -109,12 +109,9 @@ test "every place reads back as it was written" (plans: List<SectionPlan>) {
   for spot in samples.every_place(map) { expect read(map, write(map, spot)) == spot }
 }
 
-test "every place reads back in any capitals, unless its name has a twin" (
-  plans: List<SectionPlan>,
-) {
+test "every place reads back in any capitals" (plans: List<SectionPlan>) {
   map = samples.planned(plans)
   for spot in samples.every_place(map) {
-    if map.sections.size > 1 and map.sections[spot.section].name is "Main" | "main" { continue }
     text = write(map, spot)
     expect read(map, text.upper_ascii()) == spot and read(map, text.lower_ascii()) == spot
   }

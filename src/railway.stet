@@ -20,8 +20,11 @@ pub fn Section.covers(self, mileage: Mileage) -> Bool { @start <= mileage <= @en
 pub type Railway { pub readonly sections: List<Section> }
   claim @sections.size > 0
   claim every section in @sections { section.start < section.end and section.name != "" }
+  // A name can mean only one section, whatever capitals it's typed in.
   claim every later in 0..@sections.size {
-    every earlier in 0..later { @sections[earlier].name != @sections[later].name }
+    every earlier in 0..later {
+      not is_same_but_for_capitals(@sections[earlier].name, @sections[later].name)
+    }
   }
   claim every index, section in @sections {
     match section.join {
