@@ -1,10 +1,7 @@
 # Notes
 
 ## Open questions about the spec
-1. May a map go on having names that differ only in capitals, such as `Loop` and `LOOP`? It's accepted
-   today, so it still is. But there, rule 12 clashes with rules 3, 4 and 7, which win: `1m in loop` is
-   refused if both sections have 1m, and `1m in LOOP` is refused if only `Loop` has it. Such rows do
-   have to be retyped. Renaming one of the two sections ends that.
+None.
 
 ## Rules that must always hold
 1. A distance that crosses no break or junction is exactly what the old module gives.
@@ -23,8 +20,8 @@
 10. An asset is listed under a job just when it's on that job's track, which is the route between its
     ends, including both. A break or a junction is one spot, whichever section it's written in.
 11. A refused row adds nothing to any length, stretch or job's list in a plan.
-12. Nobody has to retype a position just because of its capitals, unless placing it would break
-    rule 3, 4 or 7. That takes a map with names that differ only in capitals.
+12. Nobody has to retype a position just because of its capitals. On a map that's accepted, the
+    capitals of A to Z never change where a position is placed.
 13. A placed position is always shown with the map's own spelling of its section.
 14. No section, job or asset is lost between two ditto marks.
 15. A file with `section` in a heading is either refused, or has its `section` column read.
@@ -45,13 +42,6 @@
   unreadable or a section that it names isn't on the map.
 - A job is told that its `to` leaves out its miles only if there's no other reason to refuse it.
 - The report always names the section that was used.
-- The capitals of A to Z are ignored in the word `in`, and wherever a section is named. But a name
-  that's spelled exactly as a section's means that section alone.
-- A name that fits several sections, and spells none exactly, is settled by the row's `section` cell
-  if that spells one of them. Otherwise the position is placed only if those sections have its number
-  at just one spot, and it isn't in a gap. The refusal offers them all, in the map's order.
-- A `follows` or `leaves` cell has to fit just one earlier section, by its name alone. One that
-  exactly spells its own row's name, or a later row's, is refused.
 - Column headings may be in any order or case, other columns are ignored as far as rules 14 and 15
   allow, and blank rows are skipped. A column that's used can't appear twice, even with different
   unseen characters at its ends, and every row that isn't blank needs a cell for each heading.

@@ -70,11 +70,8 @@ map's `follows` and `leaves`. So are those of the word `in`, and `5M 10CH IN CUT
 is `Tŷ Mawr`, but `TŶ MAWR` isn't. Reports spell each name as the map's `section` column does, and a
 refusal quotes what was typed.
 
-A map may have names that differ only in capitals, such as `Loop` and `LOOP`. Each of those spellings
-then means its own section alone. Any other, such as `loop`, fits both, and is never guessed at:
-- If the row's `section` cell spells one of them, the position is in that one.
-- Otherwise it's placed only if those sections have its number at just one spot, and it isn't in a gap.
-- In `follows` or `leaves`, it has to fit just one earlier section, or the map is refused.
+A map is refused if two of its names differ only in those capitals, as `Loop` and `LOOP` do. But
+`Tŷ Mawr` and `TŶ Mawr` are different names, so on a map with both, `TŶ MAWR` means the second.
 
 ## The map
 A CSV file has a row for each section, which is a stretch of track with no break in its numbers.
@@ -135,13 +132,9 @@ covers the words that give the reason for an adjustment or a refusal, which are 
 - A position's number is the old module's answer for the text before the first ` in `, in any
   capitals, and its section's name is the text after that. With no ` in `, the name is its row's
   `section` cell, if that's filled.
-- A name that spells a section exactly fits that section alone. Any other name fits each section that
-  differs from it only in the capitals of A to Z. But if the row's `section` cell spells one of those
-  exactly, the name fits just that one.
 - A position with no name is placed if exactly one spot has its number, and the number isn't in a gap.
-- A position whose name fits one section is placed there, if that section has its number.
-- A position whose name fits several sections is placed if they have its number at exactly one spot,
-  and the number isn't in a gap.
+- A position that names a section, in any capitals of A to Z, is placed there if that section has its
+  number.
 - Every other position is refused, as is one that the old module can't read.
 
 **Files**
@@ -151,11 +144,10 @@ covers the words that give the reason for an adjustment or a refusal, which are 
 - A file with `section` in a heading, in any capitals, is refused or has its `section` column read.
 - A map that's accepted has a section for each row that isn't blank, in order, with that row's name,
   ends, join and note.
-- Its sections have different names, if only in their capitals. Their numbers rise, and each but the
+- Its sections' names differ in more than the capitals of A to Z. Their numbers rise, and each but the
   first joins the track of an earlier one. A break is at the end of a section, and only one section
   follows it.
-- A name in `follows` or `leaves` means the earlier section that it spells exactly. Capitals are
-  ignored only if it spells no section in the file, and it then has to fit just one earlier section.
+- A name in `follows` or `leaves` means the earlier section of that name, in any capitals of A to Z.
 
 **Reports**
 - If a command is run and exits with 0 or 1, its standard output is the report for the files and

@@ -12,7 +12,6 @@ pub type Unplaced =
   | beyond_map
   | outside(section: Size)
   | unknown_section
-  | unclear_name(sections: List<Size>)
 
 spec fn covers(railway: Railway, section: Int, mileage: Mileage) -> Bool {
   railway.sections[section].start <= mileage <= railway.sections[section].end
@@ -37,20 +36,6 @@ pub spec fn is_only_spot(railway: Railway, place: Place) -> Bool {
   }
 }
 
-// The name fits this place's section. If it fits another too, the number has to tell them apart: it
-// isn't in a gap, and they have it at no other spot.
-pub spec fn is_singled_out(railway: Railway, name: [u8], place: Place) -> Bool {
-  require railway.has(place)
-
-  railway.fits(name, place.section) and every section in 0..railway.sections.size {
-    if section != place.section and railway.fits(name, section) {
-      not is_in_gap(railway, place.mileage)
-        and (not covers(railway, section, place.mileage)
-          or track.yards(railway, place, Place { ..place, section }) == 0)
-    }
-  }
-}
-
 // If a number is at two spots, then no place is the only one that has it.
 proof fn neither_is_only_spot(railway: Railway, one: Place, other: Place, place: Place) {
   require railway.has(one) and railway.has(other) and railway.has(place)
@@ -66,78 +51,24 @@ proof fn neither_is_only_spot(railway: Railway, one: Place, other: Place, place:
 // For a position whose section is named.
 pub fn in_section(railway: Railway, name: Str, mileage: Mileage) -> Place {
   claim succeeds == any section in 0..railway.sections.size {
-    covers(railway, section, mileage) and is_singled_out(railway, name, Place { section, mileage })
+    covers(railway, section, mileage) and railway.fits(name, section)
   }
 
   claim if succeeds {
-    railway.has(result) and is_singled_out(railway, name, result) and result.mileage == mileage
+    railway.has(result) and railway.fits(name, result.section) and result.mileage == mileage
   }
 
-  // An exact spelling is placed in its own section or nowhere, whatever other names the map has.
-  claim every index, section in railway.sections {
-    if section.name == name {
-      succeeds == covers(railway, index, mileage) and (fails or result.section == index)
-    }
-  }
-
-  // So is that name in any other capitals.
+  // A name in any capitals is placed in its own section or nowhere, whatever else the map has.
   claim every index, section in railway.sections {
     if is_same_but_for_capitals(section.name, name) {
       succeeds == covers(railway, index, mileage) and (fails or result.section == index)
     }
   }
 
-  named = railway.sections_named(name)
-  if named.size > 1 { return among(railway, named, mileage) }
-  [section] = named else fail Unplaced.unknown_section
+  section = railway.find_section(name) else fail Unplaced.unknown_section
   place = Place { section, mileage }
   if not railway.has(place) { fail Unplaced.outside(section) }
   place
-}
-
-// For a name that fits several sections. It's held to the same rules as no name at all, but only
-// those sections are looked at.
-fn among(railway: Railway, named: [Size], mileage: Mileage) -> Place {
-  claim if succeeds {
-    railway.has(result) and result.mileage == mileage and named.has(result.section)
-  }
-
-  claim succeeds
-    == (not is_in_gap(railway, mileage) and any section in named {
-      is_only_spot_among(railway, named, Place { section, mileage })
-    })
-
-  claim if succeeds { is_only_spot_among(railway, named, result) }
-
-  sections = sections_with(railway, mileage).filter(section => named.has(section))
-  [first, ..] = sections else fail Unplaced.unclear_name(named)
-  if first_gap_with(railway, mileage) is not none { fail Unplaced.unclear_name(named) }
-  place = Place { section: first, mileage }
-  for section in sections {
-    other = Place { section, mileage }
-    if route.distance(railway, place, other) > 0 {
-      prove every third in named {
-        not is_only_spot_among(railway, named, Place { section: third, mileage })
-      } by {
-        spot = Place { section: third, mileage }
-        if railway.has(spot) {
-          track.has_no_short_cut(railway, place, other, spot)
-          track.is_symmetric(railway, place, spot)
-        }
-      }
-
-      fail Unplaced.unclear_name(named)
-    }
-  }
-
-  place
-}
-
-spec fn is_only_spot_among(railway: Railway, sections: [Size], place: Place) -> Bool {
-  railway.has(place) and every section in sections {
-    other = Place { ..place, section }
-    not railway.has(other) or track.yards(railway, place, other) == 0
-  }
 }
 
 // For a position with no section. Several sections may have the number where they meet, as when a

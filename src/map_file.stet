@@ -3,16 +3,9 @@ import ./position { Refusal }
 import ./railway { BadSection, Join, Place, Railway, Section, is_same_but_for_capitals }
 import ./sheet { BadSheet, Row }
 
-// A name in this row means that earlier section. It spells it exactly, or else it spells no section
-// in the whole file, and fits no other earlier one.
+// A name in this row means that earlier section.
 spec fn names_earlier(text: Str, row: Int, name: [u8], section: Int) -> Bool {
-  section < row
-    and (sheet.cell_at(text, section, "section") == name
-      or every other in 0..sheet.row_count(text) {
-        spelling = sheet.cell_at(text, other, "section")
-        spelling != name
-          and (other >= row or is_same_but_for_capitals(spelling, name) == (other == section))
-      })
+  section < row and is_same_but_for_capitals(sheet.cell_at(text, section, "section"), name)
 }
 
 // Whether a join is what a row's `follows` and `leaves` cells say.
@@ -52,9 +45,6 @@ pub fn read(text: Str) -> Railway {
   rows = sheet.rows(text, ["section", "from", "to", "follows", "leaves"], optional: ["note"])
   [first, ..] = rows else fail BadSheet { line: 1, message: "the map has no sections" }
 
-  names = rows.map(row => row.cell("section"))
-  prove every at, name in names { name == sheet.cell_at(text, at, "section") }
-
   var line = first.line
   {
     if first.cell("follows") != "" or first.cell("leaves") != "" { fail BadSection.first_is_joined }
@@ -64,8 +54,7 @@ pub fn read(text: Str) -> Railway {
       invariant every at in 0..=done { is_described(text, railway.sections, at) }
 
       line = row.line
-      join = read_join(railway, names, row)
-      prove every at, section in railway.sections { section.name == names[at] }
+      join = read_join(railway, row)
       prove is_written_as(join, railway.sections, text, done + 1)
       railway.add(read_section(row, join))
     }
@@ -91,46 +80,26 @@ fn read_section(row: Row, join: Join?) -> Section {
   }
 }
 
-fn read_join(railway: Railway, names: [Str], row: Row) -> Join? {
+fn read_join(railway: Railway, row: Row) -> Join? {
   match (row.cell("follows"), row.cell("leaves")) {
     ("", "") => none
     (name, "") => Join {
       kind: :numbering_break,
-      at: railway.end_of(earlier_section(railway, names, name)),
+      at: railway.end_of(earlier_section(railway, name)),
     }
-    ("", junction) => Join { kind: :junction, at: read_junction(railway, names, junction) }
+    ("", junction) => Join { kind: :junction, at: read_junction(railway, junction) }
     else => fail Refusal { message: "a section can't both follow one and leave one" }
   }
 }
 
 // A junction always names its section, since a later row might repeat its number.
-fn read_junction(railway: Railway, names: [Str], text: Str) -> Place {
+fn read_junction(railway: Railway, text: Str) -> Place {
   (number, some(name)) = position.split(text)
     else fail Refusal { message: "a junction needs its section, as in 4m 10ch in Cutting" }
 
-  Place { section: earlier_section(railway, names, name), mileage: position.read_mileage(number) }
+  Place { section: earlier_section(railway, name), mileage: position.read_mileage(number) }
 }
 
-// `railway` has only the earlier sections, and `names` is for all of the file's.
-fn earlier_section(railway: Railway, names: [Str], name: Str) -> Size {
-  claim if succeeds {
-    railway.sections.get(result) is some(found)
-      and (found.name == name
-        or (not names.has(name) and every other, section in railway.sections {
-          is_same_but_for_capitals(section.name, name) == (other == result)
-        }))
-  }
-
-  if railway.find_section(name) is some(exact) { return exact }
-
-  // The exact name of a later section mustn't be taken for an earlier one in other capitals.
-  named = railway.sections_named(name)
-  if named.is_empty() or names.has(name) {
-    fail Refusal { message: "no earlier section is named \"{name}\"" }
-  }
-
-  [section] = named
-    else fail Refusal { message: "\"{name}\" could name more than one earlier section" }
-
-  section
+fn earlier_section(railway: Railway, name: Str) -> Size {
+  railway.find_section(name) else fail Refusal { message: "no earlier section is named \"{name}\"" }
 }

@@ -31,6 +31,7 @@ table Mistake    | row: Str            | message: Str {
   unreadable     | "B,1m,2m 80ch,A,"   | `"2m 80ch" has more than 79 chains`
   backward       | "B,2m,1m,A,"        | "the section has to end at a higher number than it starts"
   same_name      | "A,1m,2m,A,"        | "an earlier section has the same name"
+  other_capitals | "a,1m,2m,A,"        | "an earlier section has the same name"
   adrift         | "B,1m,2m,,"         | "the section has to follow or leave an earlier one"
   follows_itself | "B,1m,2m,B,"        | `no earlier section is named "B"`
   leaves_itself  | "B,1m,2m,,1m in B"  | `no earlier section is named "B"`
@@ -48,23 +49,8 @@ fn joined_to(rows: Str) -> List<Size> {
   read(headings + rows).sections.filter_map(section => section.join?.at.section)
 }
 
-test "a join names its section in any capitals, and an exact spelling keeps its own" {
+test "a join names its section in any capitals" {
   expect joined_to("Loop,0m,1m,,\nB,1m,2m,LOOP,\nC,0m,1m,,2M IN b\n") == [0, 1]
-  expect joined_to("Loop,0m,1m,,\nLOOP,0m,1m,Loop,\nB,0m,1m,LOOP,\nC,0m,1m,,1m IN Loop\n")
-    == [0, 1, 0]
-
-  // Only an earlier section can be meant.
-  expect joined_to("Loop,0m,1m,,\nLOOP,0m,1m,loop,\n") == [0]
-}
-
-test "a join is refused if it could be to either of two sections" {
-  expect fault("Loop,0m,1m,,\nLOOP,0m,2m,,1m in Loop\nB,0m,1m,{each("loop,", ",2m in loop")}\n")
-    == `line 4: "loop" could name more than one earlier section`
-}
-
-test "a join to a later section isn't moved to an earlier one in other capitals" {
-  rows = each("B,0m,1m,LOOP,\nLOOP,0m,1m,,1m in Loop", "LOOP,0m,1m,,1m in LOOP")
-  expect fault("Loop,0m,1m,,\n{rows}\n") == `line 3: no earlier section is named "LOOP"`
 }
 
 test "a damaged map is read or refused, and never panics" (at: u16, new_byte: u8?) {

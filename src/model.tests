@@ -61,7 +61,7 @@ pub type Written =
 // A row's `section` cell.
 pub type Beside = empty | section(pick: u8, Capitals) | unknown_section
 
-const unknown_name = "CWM, \"TŶ\""
+const unknown_name = "CWM, \"TY\""
 
 fn Line.name(self, pick: Int, capitals: Capitals) -> Text {
   name = @map.sections[pick % @map.sections.size].name
@@ -70,24 +70,6 @@ fn Line.name(self, pick: Int, capitals: Capitals) -> Text {
     :upper => name.upper_ascii()
     :lower => name.lower_ascii()
   }
-}
-
-// The sections that a name could mean: the one that it spells, or else any in other capitals.
-fn Line.meanings(self, name: Str) -> List<Size> {
-  var exact = List<Size>(), loose = List<Size>()
-  for index, section in @map.sections {
-    if section.name == name { exact.push(index) }
-    if section.name.upper_ascii() == name.upper_ascii() { loose.push(index) }
-  }
-
-  if exact.is_empty() { loose } else { exact }
-}
-
-// Whether a position that gives this name is in some other section than its row's cell says.
-fn Line.differ(self, name: Str, cell: Str) -> Bool {
-  (own, beside) = (@meanings(name), @meanings(cell))
-  if own.is_empty() { return name.upper_ascii() != cell.upper_ascii() }
-  not own.any(section => beside.has(section))
 }
 
 pub fn Line.cell(self, beside: Beside) -> Text {
@@ -135,27 +117,17 @@ pub fn Line.read_to(self, from: Reading, written: Written, cell: Str) -> Reading
 fn refused(text: Str, why: Str) -> Reading { Reading { text, refusal: "{text} {why}" } }
 
 fn Line.read_named(self, number: Int, name: Str, cell: Str) -> Reading {
-  is_settled_by_cell = @meanings(name).size > 1 and not @differ(name, cell)
   text = @style.position(number * @times, name)
   Reading {
-    ..@read_in(number, if is_settled_by_cell { cell } else { name }, text),
-    differs_from_cell: cell != "" and @differ(name, cell),
+    ..@read_in(number, name, text),
+    differs_from_cell: cell != "" and name.upper_ascii() != cell.upper_ascii(),
   }
 }
 
 // `text` is what a refusal quotes.
 fn Line.read_in(self, number: Int, name: Str, text: Str) -> Reading {
-  meanings = @meanings(name)
-  [index, ..] = meanings else return refused(text, "names a section that isn't on the map")
-  if meanings.size > 1 {
-    spots = samples.every_place(@map)
-      .filter(spot => spot.mileage == number and meanings.has(spot.section))
-    if spots is [place, ..] and gaps_with(@map, number).is_empty() and @are_one_spot(spots) {
-      return Reading { text, place }
-    }
-
-    return refused(text, "could name more than one section: write {@choices(meanings)}")
-  }
+  index = @map.sections.find_where(section => section.name.upper_ascii() == name.upper_ascii())
+    else return refused(text, "names a section that isn't on the map")
 
   section = @map.sections[index]
   place = Place { section: index, mileage: number }

@@ -2,7 +2,7 @@
 import ./locate { Unplaced }
 import ./notation
 import ./old_module { Mileage, OldModule }
-import ./railway { Place, Railway, is_same_but_for_capitals }
+import ./railway { Place, Railway }
 
 // A sentence that says what's wrong with a position.
 pub data Refusal { message: Text }
@@ -30,28 +30,22 @@ pub spec fn was_unreadable(number: [u8]) -> Bool {
 }
 
 // The section that's named for a position, by its own words or else by its row's `section` cell.
-// The cell also gives the capitals for words that spell no section exactly.
-spec fn named_section(railway: Railway, text: [u8], row_section: [u8]) -> [u8]? {
-  own = section_part(text) else return if row_section == "" { none } else { row_section }
-  if is_same_but_for_capitals(own, row_section) and not railway.spells(own) {
-    row_section
-  } else {
-    own
-  }
+spec fn named_section(text: [u8], row_section: [u8]) -> [u8]? {
+  section_part(text) else if row_section == "" { none } else { row_section }
 }
 
 // The place is in the section that's named. If none is, its number isn't in a gap, and no other
 // spot has it.
 spec fn singles_out(railway: Railway, named: [u8]?, place: Place) -> Bool {
   railway.has(place) and match named {
-    some(name) => locate.is_singled_out(railway, name, place)
+    some(name) => railway.fits(name, place.section)
     none => not locate.is_in_gap(railway, place.mileage) and locate.is_only_spot(railway, place)
   }
 }
 
 pub spec fn means(railway: Railway, text: [u8], row_section: [u8], place: Place) -> Bool {
   was_read_as(number_part(text), place.mileage)
-    and singles_out(railway, named_section(railway, text, row_section), place)
+    and singles_out(railway, named_section(text, row_section), place)
 }
 
 // The old module can't read its number, or no place that has that number is singled out.
@@ -59,10 +53,7 @@ pub spec fn means_no_place(railway: Railway, text: [u8], row_section: [u8]) -> B
   was_unreadable(number_part(text))
     or any OldModule.read(given) returned mileage {
       given == number_part(text) and every section in 0..railway.sections.size {
-        not singles_out(railway, named_section(railway, text, row_section), Place {
-          section,
-          mileage,
-        })
+        not singles_out(railway, named_section(text, row_section), Place { section, mileage })
       }
     }
 }
@@ -85,13 +76,6 @@ pub fn split(text: Str) -> (Str, Str?) {
   (text[..at], text[at + " in ".size..].trim())
 }
 
-// A name that spells no section exactly could fit several, and the row's cell may say which.
-fn takes_capitals_of(railway: Railway, name: Str, row_section: Str) -> Bool {
-  name != row_section
-    and name.equals_no_case_ascii(row_section)
-    and railway.find_section(name) is none
-}
-
 // A position that names no section is in `row_section`, unless that's empty.
 pub fn read(railway: Railway, text: Str, row_section: Str = "") -> Place {
   claim if succeeds {
@@ -108,8 +92,6 @@ pub fn read(railway: Railway, text: Str, row_section: Str = "") -> Place {
   takes_row_section = own_section is none and row_section != ""
   {
     match own_section {
-      some(name) if takes_capitals_of(railway, name, row_section) =>
-        locate.in_section(railway, row_section, mileage)
       some(name) => locate.in_section(railway, name, mileage)
       none if takes_row_section => locate.in_section(railway, row_section, mileage)
       none => locate.anywhere(railway, mileage)
@@ -148,8 +130,6 @@ fn explain(railway: Railway, why: Unplaced) -> Text {
       "is outside that section, which runs from {start} to {end}"
     }
     :unknown_section => "names a section that isn't on the map"
-    :unclear_name(sections) =>
-      "could name more than one section: write {choices(railway, sections)}"
   }
 }
 

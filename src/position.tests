@@ -1,6 +1,6 @@
 import ./railway { Join, Section }
 import ./old_module { OldModule }
-import ./samples { SectionPlan, cutting, deviation, mileage, place, quarry, twin, valley }
+import ./samples { SectionPlan, cutting, deviation, mileage, place, quarry, valley }
 
 fn refusal(text: Str) -> Text {
   map = valley()
@@ -25,44 +25,6 @@ test "the word in may have any capitals, and the first one ends the number" {
   expect read(valley(), "4m {word} Cutting") == place(cutting, 4, 0)
   expect split("5M {word} Tŷ in the WOOD") == ("5M", "Tŷ in the WOOD")
   expect split("5ŷ {word} ŶIN IN A") == ("5ŷ", "ŶIN IN A")
-}
-
-test "a number that two sections of much the same name have needs one's exact spelling" {
-  map = samples.valley_with_twin(0, mileage(2, 0))
-  expect read(map, "1m in Quarry") == place(quarry, 1, 0)
-  expect read(map, "1M IN QUARRY") == place(twin, 1, 0)
-  expect read(map, "1m", "quarry") fails Refusal {
-    message: `1m in quarry could name more than one section: write "in Quarry" or "in QUARRY"`,
-  }
-
-  expect read(map, "2m in Quarry") fails Refusal {
-    message: "2m in Quarry is outside that section, which runs from 0m 00ch to 1m 30ch",
-  }
-}
-
-test "a name that fits two sections needs no retyping if they have its number at one spot" {
-  // The twin carries on the quarry's numbers, from 1m.
-  map = samples.valley_with_twin(mileage(1, 0), mileage(4, 0))
-  expect read(map, "40ch in quarry") == place(quarry, 0, 40)
-  expect read(map, "1m in quarry") == place(quarry, 1, 0)
-  expect read(map, "2m", "quarry") == place(twin, 2, 0)
-
-  // These are at two spots, in a gap, and in neither section.
-  number = each("1m 1yd", "3m 43ch", "7m")
-  expect read(map, "{number} in quarry") fails Refusal {
-    message: "{number} in quarry could name more than one section: "
-      + `write "in Quarry" or "in QUARRY"`,
-  }
-}
-
-test "a row's cell says which of two sections a name fits, but never overrules a spelling" {
-  map = samples.valley_with_twin(0, mileage(2, 0))
-  expect read(map, "1m in quarry", "QUARRY") == place(twin, 1, 0)
-  expect read(map, "1m in Quarry", "QUARRY") == place(quarry, 1, 0)
-  expect read(map, "1m in quarry", each("quarry", "Cutting")) fails Refusal { .. }
-  expect read(map, "2m in quarry", "Quarry") fails Refusal {
-    message: "2m in quarry is outside that section, which runs from 0m 00ch to 1m 30ch",
-  }
 }
 
 test "the number is whatever the old module makes of the text before the section" {

@@ -71,7 +71,7 @@ spec fn Railway.has_room_for(self, section: Section) -> Bool {
   before = @sections.get(join.at.section) else return false
   section.name != ""
     and section.start < section.end
-    and (every other in @sections { other.name != section.name })
+    and (every other in @sections { not is_same_but_for_capitals(other.name, section.name) })
     and match join.kind {
       :junction => before.start <= join.at.mileage <= before.end
       :numbering_break => join.at.mileage == before.end
@@ -95,43 +95,20 @@ pub fn Railway.add(edit self, take section: Section) {
   @sections.push(section)
 }
 
-// By its exact spelling, capitals included.
-pub fn Railway.find_section(self, name: Str) -> Size? {
-  @sections.find_where(section => section.name == name)
-}
-
-pub spec fn Railway.spells(self, name: [u8]) -> Bool {
-  any section in @sections { section.name == name }
-}
-
 pub spec fn is_same_but_for_capitals(one: [u8], other: [u8]) -> Bool {
   one.size == other.size
     and every at in 0..one.size { one[at].lower_ascii() == other[at].lower_ascii() }
 }
 
-// A name fits a section in any capitals, unless it's exactly how another section is spelled.
+// A name fits a section in any capitals.
 pub spec fn Railway.fits(self, name: [u8], section: Int) -> Bool {
-  @sections.get(section) is some(found)
-    and is_same_but_for_capitals(found.name, name)
-    and (found.name == name or not @spells(name))
+  @sections.get(section) is some(found) and is_same_but_for_capitals(found.name, name)
 }
 
-// There can be several only if the map has names that differ in nothing but their capitals.
-pub fn Railway.sections_named(self, name: Str) -> List<Size> {
-  claim every section in result { @fits(name, section) }
-  claim every section in 0..@sections.size {
-    if @fits(name, section) { result.has(section) }
-  }
+pub fn Railway.find_section(self, name: Str) -> Size? {
+  claim every section in 0..@sections.size { @fits(name, section) == (result == section) }
 
-  claim every at in 1..result.size { result[at - 1] < result[at] }
-
-  if @find_section(name) is some(exact) { return [exact] }
-  var found = List<Size>()
-  for index, section in @sections {
-    if section.name.equals_no_case_ascii(name) { found.push(index) }
-  }
-
-  found
+  @sections.find_where(section => section.name.equals_no_case_ascii(name))
 }
 
 pub fn Railway.has(self, place: Place) -> Bool {

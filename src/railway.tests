@@ -22,22 +22,21 @@ test "a section needs a name of its own, and numbers that rise" {
   var railway = valley()
   good = siding(:junction, place(deviation, 6, 0))
   expect railway.add(Section { ..good, name: "" }) fails :unnamed
-  expect railway.add(Section { ..good, name: "Quarry" }) fails :name_taken
+  expect railway.add(Section {
+    ..good,
+    name: each("Quarry", "QUARRY", "riverside"),
+  }) fails :name_taken
+
   expect railway.add(Section { ..good, start: each(100, 101) }) fails :not_rising
   expect Railway(Section { ..good, end: 0, join: none }) fails :not_rising
 }
 
-test "a name fits in any capitals from A to Z, unless it spells another section exactly" {
+test "a name fits in any capitals from A to Z" {
   var railway = valley()
-  for name in ["QUARRY", "Tŷ [1]"] {
-    railway.add(Section { ..siding(:junction, place(deviation, 6, 0)), name })
-  }
-
-  expect railway.sections_named(each("Cutting", "cutting", "cUTTINg")) == [cutting]
-  expect railway.sections_named("Quarry") == [quarry] and railway.sections_named("QUARRY") == [4]
-  expect railway.sections_named("quarry") == [quarry, 4]
-  expect railway.sections_named("tŷ [1]") == [5]
-  expect railway.sections_named(each("TŶ [1]", "Tŷ \{1}", "Tŷ  [1]", "CUT", "")).is_empty()
+  railway.add(Section { ..siding(:junction, place(deviation, 6, 0)), name: "Tŷ [1]" })
+  expect railway.find_section(each("Cutting", "cutting", "cUTTINg")) == cutting
+  expect railway.find_section("tŷ [1]") == 4
+  expect railway.find_section(each("TŶ [1]", "Tŷ \{1}", "Tŷ  [1]", "CUT", "")) is none
 }
 
 test "every section but the first is joined to the track" {

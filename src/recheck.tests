@@ -208,14 +208,6 @@ test "a row that contradicts itself has that reason alone, whatever else is wron
       """
 }
 
-test "a section cell and a position disagree if each spells a section of its own" {
-  map = samples.valley_with_twin(0, mileage(2, 0))
-  register = "asset,position,section\nLamp,1m in QUARRY,Quarry\nHut,1m in QUARRY,quarry\n"
-  [lamp, hut] = assets(map, register).entries else panic("each row has an entry")
-  expect lamp.text.contains(`REFUSED: the section column says "Quarry", but no position`)
-  expect hut.text.starts_with("Hut (line 3): 1m 00ch in QUARRY\n")
-}
-
 test "a section cell agrees with a position that names the same unknown section" {
   expect assets(valley(), "asset,position,section\nHut,1m in north,NORTH\n").entries[0].text
     == "Hut (line 2)\n  REFUSED: 1m in north names a section that isn't on the map\n"

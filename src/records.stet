@@ -24,22 +24,15 @@ fn refused<T>(take reasons: List<Text>) -> Placing<T> {
   :refused(reasons)
 }
 
-// Capitals tell two names apart only if the map has a section for each spelling.
-fn agree(railway: Railway, one: Str, other: Str) -> Bool {
-  one == other
-    or (one.equals_no_case_ascii(other)
-      and (railway.find_section(one) is none or railway.find_section(other) is none))
-}
-
 // The reason to refuse a row if its `section` cell is filled, and every position names another.
-fn contradiction(railway: Railway, section: Str, positions: [Str]) -> Text? {
+fn contradiction(section: Str, positions: [Str]) -> Text? {
   claim (result is not none)
-    == (section != "" and every written in positions { disagrees(railway, written, section) })
+    == (section != "" and every written in positions { disagrees(written, section) })
 
   if section == "" { return none }
   for written in positions {
     (_, some(name)) = position.split(written) else return none
-    if agree(railway, name, section) { return none }
+    if name.equals_no_case_ascii(section) { return none }
   }
 
   "the section column says \"{section}\", but no position in the row does"
@@ -53,7 +46,7 @@ fn has_no_miles_or_section(written: Str) -> Bool {
 fn place_job(railway: Railway, start: Str, end: Str, section: Str) -> Placing<Ends> {
   claim places_job(result, railway, start, end, section)
 
-  if contradiction(railway, section, [start, end]) is some(reason) { return refused([reason]) }
+  if contradiction(section, [start, end]) is some(reason) { return refused([reason]) }
 
   // Both ends are tried, so that one run shows everything that needs mending.
   var ends = List<Place>(), reasons = List<Text>()
@@ -72,7 +65,7 @@ fn place_job(railway: Railway, start: Str, end: Str, section: Str) -> Placing<En
 fn place_asset(railway: Railway, written: Str, section: Str) -> Placing<Place> {
   claim places_asset(result, railway, written, section)
 
-  if contradiction(railway, section, [written]) is some(reason) { return refused([reason]) }
+  if contradiction(section, [written]) is some(reason) { return refused([reason]) }
   place = position.read(railway, written, section) catch refusal {
     return refused([refusal.message])
   }

@@ -2,10 +2,9 @@
 part of records
 
 // The row's `section` cell is filled, and this position names some other section.
-spec fn disagrees(railway: Railway, written: [u8], section: [u8]) -> Bool {
+spec fn disagrees(written: [u8], section: [u8]) -> Bool {
   name = position.section_part(written) else return false
-  are_two_sections = name != section and railway.spells(name) and railway.spells(section)
-  section != "" and (are_two_sections or not is_same_but_for_capitals(name, section))
+  section != "" and not is_same_but_for_capitals(name, section)
 }
 
 // The job starts at 1m or more, and its end is written with neither miles nor a section.
@@ -22,7 +21,7 @@ spec fn places_job(
   end: [u8],
   section: [u8],
 ) -> Bool {
-  is_contradicted = disagrees(railway, start, section) and disagrees(railway, end, section)
+  is_contradicted = disagrees(start, section) and disagrees(end, section)
   match placing {
     :refused(_) => is_contradicted
       or position.means_no_place(railway, start, section)
@@ -43,7 +42,7 @@ spec fn places_asset(
   written: [u8],
   section: [u8],
 ) -> Bool {
-  is_contradicted = disagrees(railway, written, section)
+  is_contradicted = disagrees(written, section)
   match placing {
     :refused(_) => is_contradicted or position.means_no_place(railway, written, section)
     :placed(place) => not is_contradicted and position.means(railway, written, section, place)

@@ -6,7 +6,6 @@ pub const riverside = 0
 pub const cutting = 1
 pub const deviation = 2
 pub const quarry = 3
-pub const twin = 4
 
 pub fn mileage(miles: Int, chains: Int) -> Mileage { miles * 1760 + chains * 22 }
 
@@ -42,20 +41,14 @@ pub fn valley() -> Railway {
   railway
 }
 
-// The valley, with a branch whose name differs from the quarry's only in its capitals.
-pub fn valley_with_twin(start: Mileage, end: Mileage) -> Railway {
-  var railway = valley()
-  join = Join { kind: :junction, at: place(quarry, 1, 0) }
-  railway.add(Section { name: "QUARRY", start, end, join })
-  railway
-}
-
 // Tiny sections with much the same numbers, so that gaps, repeats and shared ends are common.
 type Small = Int where 0 <= it <= 7
 pub data SectionPlan { start: Small, extra_yards: Small, parent: Small, branch_at: Small? }
 
 // Names that are easy to confuse, or awkward in a position or a CSV file.
-const names: List<Text> = ["Main", "main", "Main line", "Halt in Main", "Cwm, \"Tŷ\"", "in", "1m"]
+const names: List<Text> = [
+  "Main", "Cwm, \"TŶ\"", "Main line", "Halt in Main", "Cwm, \"Tŷ\"", "in", "1m",
+]
 
 pub fn planned(plans: [SectionPlan]) -> Railway {
   var railway = Railway(Section { name: names[0], start: 2, end: 6, join: none })
