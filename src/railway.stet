@@ -108,7 +108,9 @@ pub spec fn Railway.fits(self, name: [u8], section: Int) -> Bool {
 pub fn Railway.find_section(self, name: Str) -> Size? {
   claim every section in 0..@sections.size { @fits(name, section) == (result == section) }
 
-  @sections.find_where(section => section.name.equals_no_case_ascii(name))
+  // Most names are typed as the map has them, and that search is quicker.
+  @sections.find_where(section => section.name == name)
+    else @sections.find_where(section => section.name.equals_no_case_ascii(name))
 }
 
 pub fn Railway.has(self, place: Place) -> Bool {
