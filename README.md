@@ -136,6 +136,8 @@ covers the words that give the reason for an adjustment or a refusal, which are 
 - A position that names a section, in any capitals of A to Z, is placed there if that section has its
   number.
 - Every other position is refused, as is one that the old module can't read.
+- The capitals of A to Z in a name, a `section` cell or the word `in` never change where a position is
+  placed. That the C code ignores them in a number is only tested.
 
 **Files**
 - No file that's accepted has a cell that looks like ditto marks, by the rule above.

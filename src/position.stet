@@ -43,6 +43,17 @@ spec fn singles_out(railway: Railway, named: [u8]?, place: Place) -> Bool {
   }
 }
 
+// Once its number is read, the capitals of a position and of its row's cell make no difference.
+pub proof fn capitals_never_move_a_position(
+  railway: Railway,
+  text: [u8],
+  cell: [u8],
+  place: Place,
+) {
+  claim singles_out(railway, named_section(text, cell), place)
+    == singles_out(railway, named_section(text.lower_ascii(), cell.lower_ascii()), place)
+}
+
 pub spec fn means(railway: Railway, text: [u8], row_section: [u8], place: Place) -> Bool {
   was_read_as(number_part(text), place.mileage)
     and singles_out(railway, named_section(text, row_section), place)
