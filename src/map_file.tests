@@ -10,6 +10,7 @@ fn fault(rows: Str) -> Text {
 }
 
 expect read(valley_map) == samples.valley()
+expect read("\u{feff}\u{feff}" + valley_map.replace("note", "note\u{a0}")) == samples.valley()
 
 test "every map reads back, however it's written" (
   plans: List<SectionPlan>,
