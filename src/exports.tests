@@ -55,11 +55,9 @@ pub fn Style.position(self, mileage: Int, section: Str) -> Text {
   "{@number(mileage)} {if @has_capitals { "IN" } else { "in" }} {section}"
 }
 
-// A name keeps its spelling if that's all that tells it from another.
 fn Style.earlier_name(self, railway: Railway, section: Size) -> Text {
   name = railway.sections[section].name
-  alike = railway.sections.count(other => other.name.upper_ascii() == name.upper_ascii())
-  if @has_capitals and alike == 1 { name.upper_ascii() } else { name }
+  if @has_capitals { name.upper_ascii() } else { name }
 }
 
 pub fn Style.map(self, railway: Railway) -> Text {
