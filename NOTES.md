@@ -1,7 +1,14 @@
 # Notes
 
 ## Open questions about the spec
-None.
+1. Should more cells count as ditto marks? The ticket says just which cells are refused, and that all
+   others stay welcome, so that's what's done. It falls short of rule 14 in two cases, where a row is
+   still lost with no warning:
+   - The first mark has something other than spaces or tabs after it in its cell, even a no-break
+     space that can't be seen.
+   - One mark ends a line and the other starts the next, so the cell has no comma. That's refused for
+     its number of cells, unless the two lines are short by just enough to make up one row, or hold
+     nothing else.
 
 ## Rules that must always hold
 1. A distance that crosses no break or junction is exactly what the old module gives.
@@ -23,7 +30,7 @@ None.
 12. Nobody has to retype a position just because of its capitals. On a map that's accepted, the
     capitals of A to Z never change where a position is placed.
 13. A placed position is always shown with the map's own spelling of its section.
-14. No section, job or asset is lost between two ditto marks.
+14. No section, job or asset is lost between two ditto marks. See question 1 for how far that holds.
 15. A file with `section` in a heading is either refused, or has its `section` column read.
 
 ## Other rules

@@ -96,12 +96,13 @@ A file that's refused gives no report, and is named with the line that's at faul
 **Ditto marks.** CSV takes two lone `"` for the quotes around one cell, which would swallow the rows
 between them. So a file is refused if any cell, even in an ignored column, holds both a comma and a
 line break, and begins with one of them after any spaces or tabs. Other cells of several lines are
-welcome. That means that a mark with something else after it, as in `" again`, isn't noticed, and `""`
-is just an empty cell.
+welcome. So a row can still be lost after a mark that has more in its cell, even a no-break space, and
+`""` is just an empty cell. NOTES.md has the details.
 
 **Headings.** No-break spaces, zero-width spaces and byte-order marks are ignored at either end of a
 heading, in any mix with ordinary spaces. They still count in the middle of a heading, and anywhere in
-a cell, and so does any other character that can't be seen.
+a cell, and so does any other character that can't be seen. If a heading is quoted, they have to be
+inside its quotes, apart from the one byte-order mark that may start a file.
 
 **The `section` column.** If a file of jobs or assets has none, but a heading contains `section` in
 any capitals, as `Section name` does, the file is refused. Rename that column, or add a `section`
@@ -192,7 +193,8 @@ That the C code subtracts correctly, and that any mileage it reads is in range. 
   texts and on random longer ones.
 - That a good file or command line is accepted, what's done with a bad one, exit codes 2 and 3, and
   that nothing crashes.
-- That the rule for ditto marks is enough to keep a row from being lost between two of them.
+- That the rule for ditto marks is enough to keep a row from being lost between two of them, in a
+  sheet whose lines each have a cell for every heading.
 - The words that give the reason for an adjustment or a refusal, including the positions and notes in
   them, how they spell a section, whether they call a break a gap or a repeat, which gap they name and
   which sections they offer.

@@ -1,5 +1,7 @@
 # Reviews
 
+Since these were written, the bug has been fixed, and the owner has settled questions 1 to 5.
+
 ## 2027-01-07, at 9ff7f85
 No bug found.
 
