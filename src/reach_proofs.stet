@@ -98,7 +98,6 @@ proof fn spot_is_passed_or_innermost(railway: Railway, a: Place, b: Place, spot:
     spot_is_passed_or_innermost(railway, a, railway.joined_at(b.section), spot)
   } else if spot.section < a.section {
     no_yards_is_same_spot(railway, railway.joined_at(a.section), spot)
-    track.is_symmetric(railway, railway.joined_at(a.section), spot)
   }
 }
 
