@@ -96,8 +96,12 @@ A file that's refused gives no report, and is named with the line that's at faul
 **Ditto marks.** CSV takes two lone `"` for the quotes around one cell, which would swallow the rows
 between them. So a file is refused if any cell, even in an ignored column, holds both a comma and a
 line break, and begins with one of them after any spaces or tabs. Other cells of several lines are
-welcome. So a row can still be lost after a mark that has more in its cell, even a no-break space, and
-`""` is just an empty cell. NOTES.md has the details.
+welcome, and `""` is just an empty cell. That rule has two limits, where a row is lost with no warning:
+- The first mark has something other than spaces or tabs after it in its cell, even a no-break space
+  that can't be seen.
+- One mark ends a line and the other starts the next, so the cell has no comma. That's refused for its
+  number of cells, unless the two lines are short by just enough to make up one row, or hold nothing
+  else.
 
 **Headings.** No-break spaces, zero-width spaces and byte-order marks are ignored at either end of a
 heading, in any mix with ordinary spaces. They still count in the middle of a heading, and anywhere in
