@@ -616,6 +616,172 @@ test "two names differ if any other letter's capitals do" with scenarios {
   })
 }
 
+test "works gives each reason to refuse a job, unless the row contradicts itself" with scenarios {
+  with_samples(() => {
+    jobs = """
+      job,from,to,section
+      Chains,2m 80ch,2m 10ch 22yd,
+      Miles,1000000m,2.40,Riverside
+      Beyond,8m 00ch,8m 00ch 1yd,
+      Empty,2m 00ch,,
+      Torn,2m 80ch in Cutting,9m in Tunnel,Quarry
+      Slip,9m 10ch,30ch,Riverside
+
+      """
+
+    write_file("works.csv", jobs)
+    expect run_command("works map.csv works.csv") == CommandResult {
+      exit_code: 1,
+      stdout: """
+        Chains (line 2)
+          REFUSED: "2m 80ch" has more than 79 chains
+          REFUSED: "2m 10ch 22yd" has more than 21 yards
+
+        Miles (line 3)
+          REFUSED: "1000000m" has more than 999999 miles
+          REFUSED: "2.40" isn't a position such as 3m 40ch or 3m 40ch 11yd
+
+        Beyond (line 4)
+          REFUSED: 8m 00ch 1yd isn't in any section of the map
+
+        Empty (line 5)
+          REFUSED: "" isn't a position such as 3m 40ch or 3m 40ch 11yd
+
+        Torn (line 6)
+          REFUSED: the section column says "Quarry", but no position in the row does
+
+        Slip (line 7)
+          REFUSED: 9m 10ch in Riverside is outside that section, which runs from 0m 00ch to 3m 40ch
+
+        0 unchanged, 0 changed, 6 refused
+
+        """,
+    }
+  })
+}
+
+// It starts at milepost 12, and has a gap, a repeat of the same length, and a break with neither.
+const moor_map = """
+  section,from,to,follows,leaves,note
+  Harbour,12m 00ch,13m 00ch,,,
+  Moor,13m 10ch,14m 00ch,Harbour,,bridge moved
+  Forest,13m 70ch,15m 00ch,Moor,,
+  Summit,15m 00ch,16m 00ch,Forest,,new ganger
+
+  """
+
+test "an asset is unchanged if the gaps and repeats before it cancel out" with scenarios {
+  with_samples(() => {
+    register = """
+      asset,position
+      Buffer stop,12m 00ch
+      Bridge,13m 20ch
+      Tank,15m 00ch
+      Trig point,15m 40ch
+
+      """
+
+    write_file("map.csv", moor_map)
+    write_file("assets.csv", register)
+    expect run_command("assets map.csv assets.csv") == CommandResult {
+      stdout: """
+        Distances are from the start of the line, 12m 00ch in Harbour.
+
+        Buffer stop (line 2): 12m 00ch in Harbour
+          0ch (0 yd), unchanged
+
+        Bridge (line 3): 13m 20ch in Moor
+          1m 10ch (1,980 yd), was 1m 20ch (2,200 yd)
+            -10ch  gap: 13m 00ch in Harbour is 13m 10ch in Moor (bridge moved)
+
+        Tank (line 4): 15m 00ch in Forest
+          3m 00ch (5,280 yd), unchanged
+
+        Trig point (line 5): 15m 40ch in Summit
+          3m 40ch (6,160 yd), unchanged
+
+        3 unchanged, 1 changed, 0 refused
+
+        """,
+    }
+  })
+}
+
+test "a changed distance lists even a break that keeps the numbering" with scenarios {
+  with_samples(() => {
+    write_file("map.csv", moor_map)
+    expect run_command(`distance map.csv "15m 40ch" "13m 20ch"`) == CommandResult {
+      stdout: """
+        15m 40ch in Summit to 13m 20ch in Moor
+          2m 30ch (4,180 yd), was 2m 20ch (3,960 yd)
+             +0ch  new section: 15m 00ch in Summit is 15m 00ch in Forest (new ganger)
+            +10ch  repeat: 13m 70ch in Forest is 14m 00ch in Moor
+
+        """,
+    }
+  })
+}
+
+test "a row's line counts blank rows and cells of several lines" with scenarios {
+  with_samples(() => {
+    jobs = """
+
+      To,Cost,JOB,from
+      2m 10ch,40,"Fence
+      north side",2m 00ch
+      ,,,
+      2m 00ch 5yd,15,"Gate, 6"" post",2m 00ch
+
+      """
+
+    write_file("works.csv", jobs)
+    expect run_command("works map.csv works.csv") == CommandResult {
+      stdout: """
+        Fence\u{fffd}north side (line 3): 2m 00ch in Riverside to 2m 10ch in Riverside
+          10ch (220 yd), unchanged
+
+        Gate, 6" post (line 6): 2m 00ch in Riverside to 2m 00ch 5yd in Riverside
+          0ch 5yd (5 yd), unchanged
+
+        2 unchanged, 0 changed, 0 refused
+
+        """,
+    }
+  })
+}
+
+test "a map is refused if two sections follow the same one" with scenarios {
+  with_samples(() => {
+    write_file("map.csv", concat([valley_map, "Spur,3m 40ch,4m 00ch,Riverside,,\n"]))
+    why = "another section already follows that one, so one of the two is a branch"
+    expect run_command("distance map.csv 2m 3m") == failed(2, "map.csv: line 6: {why}")
+  })
+}
+
+test "a missing column is reported before a heading that might be the section column's"
+    with scenarios {
+  with_samples(() => {
+    write_file("assets.csv", "asset,Section name,place\nCrane,Quarry,0m 30ch\n")
+    expect run_command("assets map.csv assets.csv")
+      == failed(2, `assets.csv: line 1: there's no "position" column`)
+  })
+}
+
+test "a short row is reported before the ditto marks below it, or a later file" with scenarios {
+  with_samples(() => {
+    jobs = """
+      job,from,to
+      Fence,2m 00ch
+      ",2m 20ch,2m 30ch
+      ",3m 00ch,3m 10ch
+
+      """
+
+    expect run_plan(jobs, "asset\nHut\n")
+      == failed(2, "works.csv: line 2: a row has a different number of cells than the header")
+  })
+}
+
 data Drawn { plans: List<SectionPlan>, scale: Scale, style: Style }
 
 fn with_drawn_map(drawn: Drawn, scene: fn(Line)) {
