@@ -35,6 +35,7 @@ pub fn rows(text: Str, required: [Str], optional: [Str] = []) -> List<Row> {
 
   var reader = csv.reader(text, ',')
   headings = if next_filled(edit reader) {
+    refuse_dittos(reader.row, reader.line)
     reader.row.map(heading => trim_heading(heading).lower_ascii())
   } else {
     []
@@ -61,6 +62,7 @@ pub fn rows(text: Str, required: [Str], optional: [Str] = []) -> List<Row> {
     invariant every at, row in found { row.is_at(text, at) }
     invariant every at in 0..min(found.size + 1, grid(text).size) { has_no_dittos(grid(text)[at]) }
 
+    refuse_dittos(reader.row, reader.line)
     if reader.row.size != headings.size { fail malformed(reader.line, :wrong_cell_count) }
     prove as_bytes(reader.row) == grid(text)[found.size + 1]
     found.push(Row { line: reader.line, cells: pick_cells(reader.row, headings, columns) })
@@ -109,20 +111,23 @@ fn next_filled(edit reader: csv.Reader) -> Bool {
   }
 
   claim if succeeds and not result { filled_rows(reader.remaining()).is_empty() }
-  claim if succeeds and result { has_no_dittos(as_bytes(reader.row)) }
 
   while reader.next() catch problem { fail malformed(problem.line, problem.kind) } {
     invariant reader.separator_byte() == ',' and not reader.is_exact()
     invariant filled_rows(reader.remaining()) == filled_rows((old reader).remaining())
 
-    if reader.row.any(cell => looks_like_dittos(cell)) {
-      fail BadSheet { line: reader.line, message: "a lone \" can't be used as a ditto mark" }
-    }
-
     if not reader.row.all(cell => cell.is_blank()) { return true }
   }
 
   false
+}
+
+fn refuse_dittos(cells: [Text], line: Size) {
+  claim succeeds == has_no_dittos(as_bytes(cells))
+
+  if cells.any(cell => looks_like_dittos(cell)) {
+    fail BadSheet { line, message: "a lone \" can't be used as a ditto mark" }
+  }
 }
 
 // CSV reads two ditto marks as the quotes around one cell, which swallows the rows between them.
