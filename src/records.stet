@@ -73,13 +73,19 @@ fn place_asset(railway: Railway, written: Str, section: Str) -> Placing<Place> {
   :placed(place)
 }
 
+// Either file may also have a `section` column. If one that's headed `Section name` were ignored,
+// its rows could be placed outside the sections that it names.
+fn read_rows(text: Str, required: [Str]) -> List<sheet.Row> {
+  sheet.rows(text, required, watched: ["section"])
+}
+
 fn label(row: sheet.Row, column: Str) -> Text { "{row.cell(column)} (line {row.line})" }
 
 // Reads a sheet of maintenance work.
 pub fn jobs(railway: Railway, text: Str) -> List<Job> {
   claim if succeeds { are_jobs_in(result, railway, text) }
 
-  rows = sheet.rows(text, ["job", "from", "to"], optional: ["section"])
+  rows = read_rows(text, ["job", "from", "to"])
   var found = List<Job>()
   for done, row in take rows {
     invariant found.size == done
@@ -98,7 +104,7 @@ pub fn jobs(railway: Railway, text: Str) -> List<Job> {
 pub fn assets(railway: Railway, text: Str) -> List<Asset> {
   claim if succeeds { are_assets_in(result, railway, text) }
 
-  rows = sheet.rows(text, ["asset", "position"], optional: ["section"])
+  rows = read_rows(text, ["asset", "position"])
   var found = List<Asset>()
   for done, row in take rows {
     invariant found.size == done

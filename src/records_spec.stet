@@ -65,9 +65,11 @@ spec fn Job.is_for_row(self, railway: Railway, text: Str, row: Int) -> Bool {
     )
 }
 
-// There's a job for each row of the file, in order, and it's about that row's own positions.
+// There's a job for each row of the file, in order, and it's about that row's own positions. A file
+// that seems to give its rows' sections is never read as if it gave none.
 pub spec fn are_jobs_in(jobs: [Job], railway: Railway, text: Str) -> Bool {
   jobs.size == sheet.row_count(text)
+    and not sheet.hides_column(text, "section")
     and every row, job in jobs { job.is_for_row(railway, text, row) }
 }
 
@@ -83,5 +85,6 @@ spec fn Asset.is_for_row(self, railway: Railway, text: Str, row: Int) -> Bool {
 
 pub spec fn are_assets_in(assets: [Asset], railway: Railway, text: Str) -> Bool {
   assets.size == sheet.row_count(text)
+    and not sheet.hides_column(text, "section")
     and every row, asset in assets { asset.is_for_row(railway, text, row) }
 }

@@ -15,45 +15,34 @@ pub fn Row.cell(self, column: Str) -> Str {
   @cells.get(column) else panic("only the columns that were asked for are read")
 }
 
-// Headings may be in any order and in either case, and other columns are ignored. If an optional
-// column is missing, its cells are empty. Cells are trimmed, and rows of blank cells are skipped.
-pub fn rows(text: Str, required: [Str], optional: [Str] = []) -> List<Row> {
+// Reads some columns of a file, whose headings may be in any order and in any capitals. Cells are
+// trimmed, and rows of blank cells are skipped.
+//
+// An `optional` or `watched` column may be missing, and then its cells are empty. But a file that
+// lacks a `watched` one is refused if some heading contains its name. Other columns aren't read,
+// though ditto marks are refused in them too.
+pub fn rows(text: Str, required: [Str], optional: [Str] = [], watched: [Str] = []) -> List<Row> {
   // No row is lost, repeated or moved, and each cell comes from under its own heading.
   claim if succeeds {
     result.size == row_count(text) and every at, row in result { row.is_at(text, at) }
   }
 
-  // Nor is a row hidden between two ditto marks, even in the headings or an ignored column.
+  // Nor does a cell look like ditto marks, even in the headings or a column that isn't read.
   claim if succeeds {
     every cells in grid(text) { has_no_dittos(cells) }
   }
 
-  // A file that seems to give its rows' sections is never read as if it gave none.
-  claim if succeeds and has_section_in_a_heading(text) {
-    any name in column_names(text) { name == "section" }
+  // A file that seems to have a column that matters is never read as if it had none.
+  claim if succeeds {
+    (every column in required { has_column(text, column) })
+      and every column in watched { not hides_column(text, column) }
   }
 
   var reader = csv.reader(text, ',')
-  headings = if next_filled(edit reader) {
-    refuse_dittos(reader.row, reader.line)
-    reader.row.map(heading => trim_heading(heading).lower_ascii())
-  } else {
-    []
-  }
-
-  columns = required + optional
-  for column in columns {
-    count = headings.count(heading => heading == column)
-    if count > 1 { fail malformed(reader.line, :duplicate_column) }
-    if count == 0 and required.has(column) {
-      fail BadSheet { line: reader.line, message: "there's no \"{column}\" column" }
-    }
-  }
-
-  if not headings.has("section") { refuse_section_lookalike(reader.row, reader.line) }
-
+  headings = read_headings(edit reader, required, optional, watched)
   prove as_bytes(headings) == column_names(text)
 
+  columns = required + optional + watched
   var found = List<Row>()
   while next_filled(edit reader) {
     invariant reader.separator_byte() == ',' and not reader.is_exact()
@@ -71,13 +60,41 @@ pub fn rows(text: Str, required: [Str], optional: [Str] = []) -> List<Row> {
   found
 }
 
-// If such a column were ignored, its rows could be placed outside the sections that it names.
-fn refuse_section_lookalike(headings: [Text], line: Size) {
-  lookalike = headings.first_where(heading => heading.lower_ascii().contains("section")) else return
+// Vets the first row that isn't blank, and returns its headings trimmed and in small letters.
+fn read_headings(
+  edit reader: csv.Reader,
+  required: [Str],
+  optional: [Str],
+  watched: [Str],
+) -> List<Text> {
+  proved require reader.separator_byte() == ',' and not reader.is_exact()
+
+  written: [Text] = if next_filled(edit reader) { reader.row } else { [] }
+  refuse_dittos(written, reader.line)
+  headings = written.map(heading => trim_heading(heading).lower_ascii())
+  for column in required + optional + watched {
+    count = headings.count(heading => heading == column)
+    if count > 1 { fail malformed(reader.line, :duplicate_column) }
+    if count == 0 and required.has(column) {
+      fail BadSheet { line: reader.line, message: "there's no \"{column}\" column" }
+    }
+  }
+
+  for column in watched {
+    if not headings.has(column) { refuse_lookalike(written, column, reader.line) }
+  }
+
+  headings
+}
+
+fn refuse_lookalike(headings: [Text], column: Str, line: Size) {
+  claim fails == any heading in as_bytes(headings) { heading.lower_ascii().contains(column) }
+
+  lookalike = headings.first_where(heading => heading.lower_ascii().contains(column)) else return
   fail BadSheet {
     line,
-    message: "\"{trim_heading(lookalike)}\" might be the section column: "
-      + `rename it, or add a "section" column`,
+    message: "\"{trim_heading(lookalike)}\" might be the {column} column: "
+      + "rename it, or add a \"{column}\" column",
   }
 }
 

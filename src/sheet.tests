@@ -101,11 +101,12 @@ test "unseen characters are ignored only at the ends of a heading" {
 
 test "a heading with section in it is ignored only beside a section column" {
   heading = each("Section name", "CROSS-SECTION", "section\u{2003}")
-  expect rows("{heading},job\nB,A\n", ["job"], ["section"]) fails BadSheet { line: 1, .. }
-  expect rows("{heading},job,Section\nB,A,C\n", ["job"], ["section"])[0].cell("section") == "C"
+  expect rows("{heading},job\nB,A\n", ["job"], watched: ["section"]) fails BadSheet { line: 1, .. }
+  expect rows("{heading},job,Section\nB,A,C\n", ["job"], watched: ["section"])[0].cell("section")
+    == "C"
 }
 
 test "any other heading is ignored, however near it is to a column's" {
-  found = rows("job,Branch,Sect.,Notes\nA,B,C,D\n", ["job"], ["section", "note"])
+  found = rows("job,Branch,Sect.,Notes\nA,B,C,D\n", ["job"], ["note"], watched: ["section"])
   expect found[0].cell("section") == "" and found[0].cell("note") == ""
 }

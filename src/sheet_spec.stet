@@ -39,9 +39,15 @@ spec fn column_names(text: Str) -> [List<u8>] {
   headings.map(heading => unpadded(heading).lower_ascii())
 }
 
-spec fn has_section_in_a_heading(text: Str) -> Bool {
+spec fn has_column(text: Str, column: [u8]) -> Bool {
+  any name in column_names(text) { name == column }
+}
+
+// The file has no such column, though a heading contains its name.
+pub spec fn hides_column(text: Str, column: [u8]) -> Bool {
   headings = grid(text).first() else return false
-  any heading in headings { heading.lower_ascii().contains("section") }
+  not has_column(text, column)
+    and any heading in headings { heading.lower_ascii().contains(column) }
 }
 
 // What a file says in one row, counting from 0, under a heading. It's empty if there's no such
