@@ -56,30 +56,6 @@ fn read_map(file: cli.File) -> Railway {
   with_sheet(file, map_file.read)
 }
 
-fn recheck_works(railway: Railway, file: cli.File) -> Findings {
-  claim if succeeds {
-    any io.read_text(path, _) returned text {
-      path == file.path() and result.are_for_works(railway, text)
-    }
-  }
-
-  claim if fails Failure(failure) { failure.outcome is :bad_file }
-
-  with_sheet(file, text => recheck.works(railway, text))
-}
-
-fn recheck_assets(railway: Railway, file: cli.File) -> Findings {
-  claim if succeeds {
-    any io.read_text(path, _) returned text {
-      path == file.path() and result.are_for_assets(railway, text)
-    }
-  }
-
-  claim if fails Failure(failure) { failure.outcome is :bad_file }
-
-  with_sheet(file, text => recheck.assets(railway, text))
-}
-
 fn read_jobs(railway: Railway, file: cli.File) -> List<Job> {
   claim if succeeds {
     any io.read_text(path, _) returned text {
@@ -142,6 +118,14 @@ fn print_findings(findings: Findings) -> Outcome {
   if findings.has_refusals() { :refused } else { :all_placed }
 }
 
+fn print_works(railway: Railway, works: cli.File) -> Outcome {
+  print_findings(recheck.works(railway, read_jobs(railway, works)))
+}
+
+fn print_assets(railway: Railway, assets: cli.File) -> Outcome {
+  print_findings(recheck.assets(railway, read_assets(railway, assets)))
+}
+
 fn print_plan(railway: Railway, works: cli.File, assets: cli.File) -> Outcome {
   claim if succeeds {
     result.exit_code <= 1 and printed_plan(railway, works, assets, result.exit_code)
@@ -162,8 +146,8 @@ fn run(command: Command) -> Outcome {
 
   match command {
     :distance(map, from, to) => measure_one(read_map(map), from, to)
-    :works(map, works) => print_findings(recheck_works(read_map(map), works))
-    :assets(map, assets) => print_findings(recheck_assets(read_map(map), assets))
+    :works(map, works) => print_works(read_map(map), works)
+    :assets(map, assets) => print_assets(read_map(map), assets)
     :plan(map, works, assets) => print_plan(read_map(map), works, assets)
   }
 }

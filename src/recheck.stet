@@ -79,18 +79,18 @@ pub fn check_asset(railway: Railway, asset: Asset) -> Entry {
   }
 }
 
-// Recalculates the length of each job in a sheet of maintenance work.
-pub fn works(railway: Railway, text: Str) -> Findings {
-  claim if succeeds { result.are_for_works(railway, text) }
+// Recalculates the length of each job.
+pub fn works(railway: Railway, jobs: [Job]) -> Findings {
+  claim result.are_for_jobs(railway, jobs)
 
-  Findings { entries: records.jobs(railway, text).map(job => check_job(railway, job)) }
+  Findings { entries: jobs.map(job => check_job(railway, job)) }
 }
 
-// Places each asset in a register, and measures the track to it from the start of the line.
-pub fn assets(railway: Railway, text: Str) -> Findings {
-  claim if succeeds { result.are_for_assets(railway, text) }
+// Measures the track to each asset from the start of the line.
+pub fn assets(railway: Railway, register: [Asset]) -> Findings {
+  claim result.are_for_assets(railway, register)
 
-  entries = records.assets(railway, text).map(asset => check_asset(railway, asset))
+  entries = register.map(asset => check_asset(railway, asset))
   origin = position.write(railway, railway.start_of(0))
   title = report.entry("Distances are from the start of the line, {origin}.", [])
   Findings { title: "{title}\n", entries }

@@ -3,6 +3,10 @@ import ./railway { Join, Section }
 import ./samples { mileage, place, riverside, valley }
 import ./sheet
 
+fn works_in(map: Railway, text: Str) -> Findings { works(map, records.jobs(map, text)) }
+
+fn assets_in(map: Railway, text: Str) -> Findings { assets(map, records.assets(map, text)) }
+
 test "each job is recalculated, and a refused one doesn't stop the rest" {
   jobs = """
     job,from,to
@@ -11,7 +15,7 @@ test "each job is recalculated, and a refused one doesn't stop the rest" {
     Sleepers,4m 30ch,4m 00ch
     """
 
-  expect works(valley(), jobs).text() == """
+  expect works_in(valley(), jobs).text() == """
     Trees (line 2)
       REFUSED: 5m 10ch is ambiguous: add "in Cutting" or "in Deviation"
 
@@ -28,7 +32,7 @@ test "each job is recalculated, and a refused one doesn't stop the rest" {
 }
 
 test "a job with two bad ends has both reported, and is counted once" {
-  expect works(valley(), "job,from,to\nFence,9m,\n").text() == """
+  expect works_in(valley(), "job,from,to\nFence,9m,\n").text() == """
     Fence (line 2)
       REFUSED: 9m isn't in any section of the map
       REFUSED: "" isn't a position such as 3m 40ch or 3m 40ch 11yd
@@ -39,7 +43,7 @@ test "a job with two bad ends has both reported, and is counted once" {
 }
 
 test "a job whose name runs over two lines keeps its figures, and the next has its own line" {
-  expect works(valley(), "job,from,to\n\"Drains\nnorth\",3m,4m\nFence,2m,3m\n").text() == """
+  expect works_in(valley(), "job,from,to\n\"Drains\nnorth\",3m,4m\nFence,2m,3m\n").text() == """
     Drains\u{fffd}north (line 2): 3m 00ch in Riverside to 4m 00ch in Cutting
       74ch (1,628 yd), was 1m 00ch (1,760 yd)
         -6ch  gap: 3m 40ch in Riverside is 3m 46ch in Cutting (curve eased)
@@ -52,7 +56,7 @@ test "a job whose name runs over two lines keeps its figures, and the next has i
     """
 }
 
-expect works(valley(), "job,from,to\n").text() == "0 unchanged, 0 changed, 0 refused\n"
+expect works_in(valley(), "job,from,to\n").text() == "0 unchanged, 0 changed, 0 refused\n"
 
 test "each asset is placed or flagged" {
   register = """
@@ -63,7 +67,7 @@ test "each asset is placed or flagged" {
     Crane,1m in Quarry
     """
 
-  expect assets(valley(), register).text() == """
+  expect assets_in(valley(), register).text() == """
     Distances are from the start of the line, 0m 00ch in Riverside.
 
     Tower (line 2): 2m 15ch in Riverside
@@ -99,7 +103,7 @@ test "an asset is placed in the section that its row names, or refused" {
     Trolley,2m 15ch,North
     """
 
-  expect assets(map, register).text() == """
+  expect assets_in(map, register).text() == """
     Distances are from the start of the line, 0m 00ch in Riverside.
 
     Crane (line 2)
@@ -135,7 +139,7 @@ test "a job's section cell applies to each end that names no section" {
     Quarry,Pack the joints,4m,4m 10ch
     """
 
-  expect works(valley(), jobs).text() == """
+  expect works_in(valley(), jobs).text() == """
     Weed the quarry line (line 2): 0m 10ch in Quarry to 0m 50ch in Quarry
       40ch (880 yd), unchanged
 
@@ -162,7 +166,7 @@ test "a job is refused if neither end is in the section that its row names" {
     Drains,3m 20ch in Riverside,3m 60ch in Cutting,Cutting
     """
 
-  expect works(valley(), jobs).text() == """
+  expect works_in(valley(), jobs).text() == """
     Fence (line 2)
       REFUSED: the section column says "Quarry", but no position in the row does
 
@@ -182,7 +186,7 @@ test "an asset is refused if its position and its row name different sections" {
     Hut,0m 30ch in Riverside,Riverside
     """
 
-  expect assets(valley(), register).text() == """
+  expect assets_in(valley(), register).text() == """
     Distances are from the start of the line, 0m 00ch in Riverside.
 
     Lamp (line 2)
@@ -198,7 +202,7 @@ test "an asset is refused if its position and its row name different sections" {
 
 test "a row that contradicts itself has that reason alone, whatever else is wrong with it" {
   start = each("9m in Cutting", "1m 80ch in Cutting", "1m in Tunnel", "1m in quarr")
-  expect works(valley(), "job,from,to,section\nFence,{start},1m in Riverside,Quarry\n").text()
+  expect works_in(valley(), "job,from,to,section\nFence,{start},1m in Riverside,Quarry\n").text()
     == """
       Fence (line 2)
         REFUSED: the section column says "Quarry", but no position in the row does
@@ -209,20 +213,20 @@ test "a row that contradicts itself has that reason alone, whatever else is wron
 }
 
 test "a section cell agrees with a position that names the same unknown section" {
-  expect assets(valley(), "asset,position,section\nHut,1m in north,NORTH\n").entries[0].text
+  expect assets_in(valley(), "asset,position,section\nHut,1m in north,NORTH\n").entries[0].text
     == "Hut (line 2)\n  REFUSED: 1m in north names a section that isn't on the map\n"
 }
 
 test "a row is held to its section, though that heading ends with an unseen space" {
-  expect assets(valley(), "asset,position,section\u{a0}\nCrane,1m 35ch,Quarry\n")
+  expect assets_in(valley(), "asset,position,section\u{a0}\nCrane,1m 35ch,Quarry\n")
     .text()
     .contains("REFUSED: 1m 35ch in Quarry is outside that section")
 }
 
 test "a section cell doesn't change why a number is unreadable" {
   number = each("", "1m 80ch", "1m in", "in Quarry")
-  expect assets(valley(), "asset,position,section\nCrane,{number},Quarry\n").text()
-    == assets(valley(), "asset,position\nCrane,{number}\n").text()
+  expect assets_in(valley(), "asset,position,section\nCrane,{number},Quarry\n").text()
+    == assets_in(valley(), "asset,position\nCrane,{number}\n").text()
 }
 
 type Mile = Int where 0 <= it <= 3
@@ -236,29 +240,29 @@ test "a job within one mile is refused or measured in full, if only its from giv
   end = each("{to}ch", "{to} CH 5YD", "{to % 22}yd")
   section = each("", "Riverside")
   start = "job,section,from,to\nFence,{section},{mile}m {from}ch"
-  shortened = works(valley(), "{start},{end}\n")
+  shortened = works_in(valley(), "{start},{end}\n")
   expect shortened.has_refusals()
-    or shortened.text() == works(valley(), "{start},{mile}m {end}\n").text()
+    or shortened.text() == works_in(valley(), "{start},{mile}m {end}\n").text()
 }
 
 test "the line needn't start at milepost zero" {
   map = Railway(Section { name: "Main", start: mileage(12, 40), end: mileage(20, 0), join: none })
-  expect assets(map, "asset,position\nBridge,13m\n").text().contains("40ch (880 yd), unchanged")
+  expect assets_in(map, "asset,position\nBridge,13m\n").text().contains("40ch (880 yd), unchanged")
 }
 
 const sample_works: Str = embed "../sample/works.csv"
 const sample_assets: Str = embed "../sample/assets.csv"
 
 test "the samples that README.md runs have the verdicts that they're there to show" {
-  expect works(valley(), sample_works).entries.map(entry => entry.verdict)
+  expect works_in(valley(), sample_works).entries.map(entry => entry.verdict)
     == [:unchanged, :changed, :refused, :changed]
-  expect assets(valley(), sample_assets).entries.map(entry => entry.verdict)
+  expect assets_in(valley(), sample_assets).entries.map(entry => entry.verdict)
     == [:unchanged, :refused, :refused, :changed]
 }
 
 // stet doesn't damage the inputs of a test that can run C code, so this one does it for itself.
 test "damaged records are reported on or refused, and never panic" (at: u16, new_byte: u8?) {
   map = valley()
-  _ = works(map, exports.damaged(sample_works, at, new_byte)) catch sheet.BadSheet(_) {}
-  _ = assets(map, exports.damaged(sample_assets, at, new_byte)) catch sheet.BadSheet(_) {}
+  _ = works_in(map, exports.damaged(sample_works, at, new_byte)) catch sheet.BadSheet(_) {}
+  _ = assets_in(map, exports.damaged(sample_assets, at, new_byte)) catch sheet.BadSheet(_) {}
 }

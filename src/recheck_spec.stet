@@ -58,13 +58,11 @@ pub spec fn Entry.is_for_asset(self, railway: Railway, asset: Asset) -> Bool {
   }
 }
 
-// There's an entry for each row of the file, in order, and it's about that row's own positions.
-pub spec fn Findings.are_for_works(self, railway: Railway, text: Str) -> Bool {
-  @title == "" and any jobs: List<Job> {
-    records.are_jobs_in(jobs, railway, text)
-      and @entries.size == jobs.size
-      and every row, entry in @entries { entry.is_for_job(railway, jobs[row]) }
-  }
+// There's an entry for each job, in order.
+pub spec fn Findings.are_for_jobs(self, railway: Railway, jobs: [Job]) -> Bool {
+  @title == ""
+    and @entries.size == jobs.size
+    and every row, entry in @entries { entry.is_for_job(railway, jobs[row]) }
 }
 
 // The title names the place that every asset is measured from, and says nothing else.
@@ -76,10 +74,8 @@ spec fn is_assets_title(title: Str, railway: Railway) -> Bool {
   }
 }
 
-pub spec fn Findings.are_for_assets(self, railway: Railway, text: Str) -> Bool {
-  is_assets_title(@title, railway) and any assets: List<Asset> {
-    records.are_assets_in(assets, railway, text)
-      and @entries.size == assets.size
-      and every row, entry in @entries { entry.is_for_asset(railway, assets[row]) }
-  }
+pub spec fn Findings.are_for_assets(self, railway: Railway, register: [Asset]) -> Bool {
+  is_assets_title(@title, railway)
+    and @entries.size == register.size
+    and every row, entry in @entries { entry.is_for_asset(railway, register[row]) }
 }
