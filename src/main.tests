@@ -1,17 +1,16 @@
 // These tests run the real main, and the real C module, on a simulated machine.
 import server/scenarios { CommandResult, run_command, write_file }
-import ./exports { Style }
-import ./model { Beside, Line, Reading, Record, Written }
-import ./plan_model
-import ./samples { Scale, SectionPlan }
 
 const valley_map: [u8] = embed "../sample/map.csv"
 
-fn with_samples(scene: fn()) {
-  scenarios.run(main, autostart: false, files: [("map.csv", valley_map)], scene)
+// The machine starts with one file, map.csv.
+pub fn with_map(map: [u8], scene: fn()) {
+  scenarios.run(main, autostart: false, files: [("map.csv", map)], scene)
 }
 
-fn failed(exit_code: u8, message: Str) -> CommandResult {
+fn with_samples(scene: fn()) { with_map(valley_map, scene) }
+
+pub fn failed(exit_code: u8, message: Str) -> CommandResult {
   CommandResult { exit_code, stderr: "chainage: {message}\n" }
 }
 
@@ -779,119 +778,5 @@ test "a short row is reported before the ditto marks below it, or a later file" 
 
     expect run_plan(jobs, "asset\nHut\n")
       == failed(2, "works.csv: line 2: a row has a different number of cells than the header")
-  })
-}
-
-data Drawn { plans: List<SectionPlan>, scale: Scale, style: Style }
-
-fn with_drawn_map(drawn: Drawn, scene: fn(Line)) {
-  line = Line { map: samples.planned(drawn.plans), times: drawn.scale.times, style: drawn.style }
-  scenarios.run(main, autostart: false, () => {
-    write_file("map.csv", line.style.map(samples.stretched(line.map, line.times)))
-    scene(line)
-  })
-}
-
-test "distance says what the model does" (drawn: Drawn, pairs: [(Written, Written); 4])
-    with scenarios {
-  with_drawn_map(
-    drawn,
-    line => for (first, second) in pairs {
-      (from, to) = (line.read(first), line.read(second))
-      ran = run_command("distance map.csv '{from.text}' '{to.text}'")
-      if (from.place, to.place) is (some(start), some(end)) {
-        stdout = "{line.place(start)} to {line.place(end)}\n{line.figures(start, end)}"
-        expect ran == CommandResult { stdout }
-      } else {
-        expect ran == failed(1, from.refusal else to.refusal else "")
-      }
-    },
-  )
-}
-
-// Under any other heading, a section's name is ignored.
-type LastColumn = section | district
-
-fn write_works(line: Line, last: LastColumn, jobs: [(Written, Written, Beside)]) -> List<Record> {
-  var written = List<Record>(), rows = List<List<Text>>()
-  for at, (from, to, beside) in jobs {
-    cell = if last is :section { line.cell(beside) } else { "" }
-    start = line.read(from, cell)
-
-    // Names are reused, since nothing says that they can't be.
-    job = Record {
-      name: "Job {at % 3}",
-      from: start,
-      to: line.read_to(start, to, cell),
-      section: cell,
-    }
-
-    rows.push([job.name, job.from.text, job.to.text, line.cell(beside)])
-    written.push(job)
-  }
-
-  write_file("works.csv", line.style.sheet(["job", "from", "to", last.name], rows))
-  written
-}
-
-fn write_assets(line: Line, last: LastColumn, assets: [(Written, Beside)]) -> List<Record> {
-  from = Reading { text: "", place: samples.every_place(line.map)[0] }
-  var written = List<Record>(), rows = List<List<Text>>()
-  for at, (place, beside) in assets {
-    cell = if last is :section { line.cell(beside) } else { "" }
-    asset = Record { name: "Asset {at % 3}", from, to: line.read(place, cell), section: cell }
-    rows.push([asset.name, asset.to.text, line.cell(beside)])
-    written.push(asset)
-  }
-
-  write_file("assets.csv", line.style.sheet(["asset", "position", last.name], rows))
-  written
-}
-
-test "works says what the model does" (
-  drawn: Drawn,
-  last: LastColumn,
-  jobs: List<(Written, Written, Beside)>,
-) with scenarios {
-  with_drawn_map(drawn, line => {
-    (stdout, has_refusal) = line.report(write_works(line, last, jobs), shows_from: true)
-    expect run_command("works map.csv works.csv")
-      == CommandResult { stdout, exit_code: if has_refusal { 1 } else { 0 } }
-  })
-}
-
-test "assets says what the model does" (
-  drawn: Drawn,
-  last: LastColumn,
-  assets: List<(Written, Beside)>,
-) with scenarios {
-  with_drawn_map(drawn, line => {
-    origin = samples.every_place(line.map)[0]
-    (entries, has_refusal) = line.report(write_assets(line, last, assets), shows_from: false)
-    expect run_command("assets map.csv assets.csv") == CommandResult {
-      stdout: "Distances are from the start of the line, {line.place(origin)}.\n\n{entries}",
-      exit_code: if has_refusal { 1 } else { 0 },
-    }
-  })
-}
-
-fn on_track(pick: u8) -> Written { :on_track(pick, :as_mapped) }
-
-// Most drawn rows are refused, so each file also gets some that are on the track.
-test "plan says what the model does" (
-  drawn: Drawn,
-  last: LastColumn,
-  jobs: List<(Written, Written, Beside)>,
-  good_jobs: List<(u8, u8)>,
-  assets: List<(Written, Beside)>,
-  good_assets: List<u8>,
-) with scenarios {
-  with_drawn_map(drawn, line => {
-    all_jobs = jobs + good_jobs.map(((from, to)) => (on_track(from), on_track(to), Beside.empty))
-    all_assets = assets + good_assets.map(pick => (on_track(pick), Beside.empty))
-    (works, register) = (write_works(line, last, all_jobs), write_assets(line, last, all_assets))
-    (stdout, has_refusal) = plan_model.report(line, works, register)
-    expect run_command("plan map.csv works.csv assets.csv")
-      == CommandResult { stdout, exit_code: if has_refusal { 1 } else { 0 } }
   })
 }
