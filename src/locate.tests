@@ -32,14 +32,10 @@ test "a position that isn't on the track is refused" {
 }
 
 test "a number in a gap is placed on a branch only if the branch is named" {
-  var map = valley()
-  join = Join { kind: :junction, at: place(riverside, 3, 40) }
-  map.add(Section { name: "Wharf", start: mileage(3, 40), end: mileage(4, 0), join })
-  expect anywhere(map, each(mileage(3, 40) + 1, mileage(3, 43), mileage(3, 46) - 1)) fails :gap(
-    cutting,
-    [4],
-  )
-  expect in_section(map, "Wharf", mileage(3, 43)) == place(4, 3, 43)
+  map = samples.valley_with_wharf()
+  in_gap = each(mileage(3, 40) + 1, mileage(3, 43), mileage(3, 46) - 1)
+  expect anywhere(map, in_gap) fails :gap(cutting, [samples.wharf])
+  expect in_section(map, "Wharf", mileage(3, 43)) == place(samples.wharf, 3, 43)
   expect in_section(map, each("Riverside", "Cutting"), mileage(3, 43)) fails :outside(_)
 }
 

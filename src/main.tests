@@ -1,7 +1,6 @@
 // These tests run the real main, and the real C module, on a simulated machine.
 import server/scenarios { CommandResult, run_command, write_file }
-
-const valley_map: [u8] = embed "../sample/map.csv"
+import ./samples { no_dittos, valley_map }
 
 // The machine starts with one file, map.csv.
 pub fn with_map(map: [u8], scene: fn()) {
@@ -345,9 +344,7 @@ test "plan counts rows that are typed in any capitals" with scenarios {
       Gate,3m 65ch IN CUTTING,cutting
       """
 
-    write_file("works.csv", jobs)
-    write_file("assets.csv", register)
-    expect run_command("plan map.csv works.csv assets.csv") == CommandResult {
+    expect run_plan(jobs, register) == CommandResult {
       stdout: """
         DRAINS (line 2): 3m 20ch in Riverside to 3m 60ch in Cutting
           34ch (748 yd), was 40ch (880 yd)
@@ -417,8 +414,6 @@ test "only the capitals of A to Z are ignored" with scenarios {
     }
   })
 }
-
-const no_dittos = `a lone " can't be used as a ditto mark`
 
 test "a map with ditto marks for notes is refused" with scenarios {
   with_samples(() => {

@@ -1,7 +1,6 @@
 import ./exports { Style }
-import ./samples { Scale, SectionPlan }
+import ./samples { Scale, SectionPlan, valley_map }
 
-const valley_map: Str = embed "../sample/map.csv"
 const headings = "section,from,to,follows,leaves\n"
 
 fn fault(rows: Str) -> Text {

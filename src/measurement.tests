@@ -1,5 +1,4 @@
 import ./model
-import ./railway { Join, Section }
 import ./samples { SectionPlan, cutting, deviation, mileage, place, quarry, riverside, valley }
 
 // The old figure, each adjustment and the new figure, in chains.
@@ -37,10 +36,8 @@ test "a route that covers no track takes off all of the old figure" {
 }
 
 test "a gap adds yards if it's crossed backward to reach a branch" {
-  var map = valley()
-  join = Join { kind: :junction, at: place(riverside, 3, 40) }
-  map.add(Section { name: "Wharf", start: mileage(3, 40), end: mileage(4, 0), join })
-  measured = measure(map, place(cutting, 3, 46), place(4, 4, 0))
+  map = samples.valley_with_wharf()
+  measured = measure(map, place(cutting, 3, 46), place(samples.wharf, 4, 0))
   expect measured.adjustments.map(each => each.yards / 22) == [6, 0]
 }
 

@@ -1,6 +1,6 @@
 import ./exports
-import ./railway { Join, Section }
-import ./samples { mileage, place, riverside, valley }
+import ./railway { Section }
+import ./samples { mileage, valley }
 import ./sheet
 
 fn works_in(map: Railway, text: Str) -> Findings { works(map, records.jobs(map, text)) }
@@ -90,9 +90,7 @@ test "each asset is placed or flagged" {
 }
 
 test "an asset is placed in the section that its row names, or refused" {
-  var map = valley()
-  join = Join { kind: :junction, at: place(riverside, 3, 40) }
-  map.add(Section { name: "Wharf", start: mileage(3, 40), end: mileage(4, 0), join })
+  map = samples.valley_with_wharf()
   register = """
     asset,position,section
     Crane,1m 35ch,Quarry

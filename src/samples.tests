@@ -1,4 +1,4 @@
-// Railways for the tests to share.
+// Railways and texts for the tests to share.
 import ./old_module { Mileage }
 import ./railway { Join, Place, Railway, Section }
 
@@ -6,6 +6,12 @@ pub const riverside = 0
 pub const cutting = 1
 pub const deviation = 2
 pub const quarry = 3
+pub const wharf = 4
+
+// The file that describes `valley`.
+pub const valley_map: Str = embed "../sample/map.csv"
+
+pub const no_dittos = `a lone " can't be used as a ditto mark`
 
 pub fn mileage(miles: Int, chains: Int) -> Mileage { miles * 1760 + chains * 22 }
 
@@ -38,6 +44,14 @@ pub fn valley() -> Railway {
     join: Join { kind: :junction, at: place(cutting, 4, 10) },
   })
 
+  railway
+}
+
+// The valley, with a branch that leaves at the start of the gap and carries on its numbers.
+pub fn valley_with_wharf() -> Railway {
+  var railway = valley()
+  join = Join { kind: :junction, at: place(riverside, 3, 40) }
+  railway.add(Section { name: "Wharf", start: mileage(3, 40), end: mileage(4, 0), join })
   railway
 }
 

@@ -1,3 +1,5 @@
+import ./samples { no_dittos }
+
 test "a spreadsheet's export is read, however its headings are written" {
   text = "\u{feff}Cost, TO ,Job\r\n9, 2m ,\"Drains, north\"\r\n,,\r\n\r\n1,3m,Fence"
   found = rows(text, ["job", "to"], ["note"])
@@ -31,8 +33,6 @@ test "a row that's short or long stops the file, so no cell is read from the wro
     message: "a row has a different number of cells than the header",
   }
 }
-
-const no_dittos = `a lone " can't be used as a ditto mark`
 
 test "a cell that looks like ditto marks is refused at the line where its row starts" {
   cell = each(",\n", "\n,", " \t,a\nb", "\t \r\na,b", "\ra,b", ",a\r")

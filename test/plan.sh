@@ -1,6 +1,7 @@
 #!/bin/sh
 # Runs the built program, $PROGRAM, on a plan of 2,000 short jobs and 10,000 assets on 40 sections.
 set -eu
+. "$(dirname "$0")/expect_exit.sh"
 
 # Every section is 1,760 yards, with a gap of 6 chains after it. A job of 50 yards starts every 35
 # yards, so each shares 15 with the next. There's an asset every 7 yards, which makes 8 on a job.
@@ -19,7 +20,7 @@ BEGIN {
 }'
 
 started=$(date +%s)
-"$PROGRAM" plan map.csv works.csv assets.csv > out
+expect_exit 0 plan map.csv works.csv assets.csv > out
 test $(($(date +%s) - started)) -le 5
 
 # The assets stop 22 yards before the last job does, so it has only 5.
@@ -34,8 +35,4 @@ Track not covered: 17ch 11yd (385 yd)
 Rows refused and left out: 0'
 
 # A plan that couldn't be written mustn't look like a success.
-if [ -w /dev/full ]; then
-  code=0
-  "$PROGRAM" plan map.csv works.csv assets.csv > /dev/full || code=$?
-  test "$code" = 3
-fi
+if [ -w /dev/full ]; then expect_exit 3 plan map.csv works.csv assets.csv > /dev/full; fi

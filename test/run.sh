@@ -1,6 +1,7 @@
 #!/bin/sh
 # Runs the built program, $PROGRAM, on a map of 1,000 sections and on 20,000 jobs and assets.
 set -eu
+. "$(dirname "$0")/expect_exit.sh"
 
 # Every section is a mile of track. The breaks alternate between a gap of 6 chains and a repeat of
 # 2, so each section starts 86 or 78 chains after the last.
@@ -24,17 +25,6 @@ BEGIN {
   print "Repeated," post(start[2] + 1) > "assets.csv"
   print "Removed," post(start[999] - 1) "," > "named.csv"
 }'
-
-expect_exit() {
-  expected=$1
-  shift
-  code=0
-  "$PROGRAM" "$@" || code=$?
-  if [ "$code" != "$expected" ]; then
-    echo "$*: expected exit code $expected, but got $code" >&2
-    exit 1
-  fi
-}
 
 expect_exit 0 distance map.csv 0m '1025m 02ch' > out
 test "$(sed -n 2p out)" = '  1000m 00ch (1,760,000 yd), was 1025m 02ch (1,804,044 yd)'
