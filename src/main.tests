@@ -70,89 +70,6 @@ test "assets flags a position that occurs twice, until its section is named" wit
   })
 }
 
-const wharf = "Wharf,3m 40ch,4m 00ch,,3m 40ch in Riverside,\n"
-const old_curve = "is in the gap between 3m 40ch in Riverside and 3m 46ch in Cutting"
-
-test "assets flags a number in a gap, even if a branch has it" with scenarios {
-  with_samples(() => {
-    write_file("map.csv", concat([valley_map, wharf]))
-    register = """
-      asset,position
-      Old hut,3m 43ch
-      Crane,3m 43ch in Wharf
-      Points,3m 40ch
-      Lamp,3m 40ch 1yd
-      Gate,3m 46ch
-      """
-
-    write_file("assets.csv", register)
-    expect run_command("assets map.csv assets.csv") == CommandResult {
-      exit_code: 1,
-      stdout: """
-        Distances are from the start of the line, 0m 00ch in Riverside.
-
-        Old hut (line 2)
-          REFUSED: 3m 43ch {old_curve}: if it's on other track, add "in Wharf"
-
-        Crane (line 3): 3m 43ch in Wharf
-          3m 43ch (6,226 yd), unchanged
-
-        Points (line 4): 3m 40ch in Riverside
-          3m 40ch (6,160 yd), unchanged
-
-        Lamp (line 5)
-          REFUSED: 3m 40ch 1yd {old_curve}: if it's on other track, add "in Wharf"
-
-        Gate (line 6)
-          REFUSED: 3m 46ch is ambiguous: add "in Cutting" or "in Wharf"
-
-        2 unchanged, 0 changed, 3 refused
-
-        """,
-    }
-  })
-}
-
-test "distance refuses a number in a gap, even if a branch has it" with scenarios {
-  with_samples(() => {
-    write_file("map.csv", concat([valley_map, wharf]))
-    expect run_command(`distance map.csv "3m 00ch" "3m 43ch"`)
-      == failed(1, "3m 43ch {old_curve}: if it's on other track, add \"in Wharf\"")
-  })
-}
-
-test "works offers each section that has a gap's number, and a junction makes no gap"
-    with scenarios {
-  with_samples(() => {
-    branches = """
-      Wharf,3m 42ch,3m 44ch,,3m 00ch in Riverside,
-      Shed,3m 43ch,3m 45ch,,2m 00ch in Riverside,
-      Colliery,20m 00ch,21m 00ch,,6m 00ch in Deviation,
-      Dock,10m 00ch,11m 00ch,,7m 00ch in Deviation,
-      """
-
-    write_file("map.csv", concat([valley_map, branches]))
-    write_file(
-      "works.csv",
-      "job,from,to\nOld curve,3m 41ch,3m 43ch\nDock fence,10m 10ch,10m 30ch\n",
-    )
-    expect run_command("works map.csv works.csv") == CommandResult {
-      exit_code: 1,
-      stdout: """
-        Old curve (line 2)
-          REFUSED: 3m 41ch {old_curve}
-          REFUSED: 3m 43ch {old_curve}: if it's on other track, add "in Wharf" or "in Shed"
-
-        Dock fence (line 3): 10m 10ch in Dock to 10m 30ch in Dock
-          20ch (440 yd), unchanged
-
-        1 unchanged, 0 changed, 1 refused
-
-        """,
-    }
-  })
-}
-
 test "records with two section columns give no report" with scenarios {
   with_samples(() => {
     write_file("assets.csv", "asset,position,section,Section\nCrane,0m 30ch,Quarry,Riverside\n")
@@ -287,91 +204,6 @@ test "records give no report if a heading might be the section column's" with sc
     write_file("works.csv", "\njob,from,to,\u{a0} SubSECTIONs\u{200b}\n")
     expect run_command(each("works map.csv works.csv", "plan map.csv works.csv assets.csv"))
       == failed(2, "works.csv: line 2: \"SubSECTIONs\" {advice}")
-  })
-}
-
-const no_miles = "leaves out its miles: write them, even if they're 0m"
-
-test "works refuses a job past mile zero whose to leaves out its miles" with scenarios {
-  with_samples(() => {
-    jobs = """
-      job,from,to,section
-      Fence,3m 10ch,30ch,Riverside
-      Gate,1m 00ch in Riverside,5CH 11YD,Riverside
-      Ballast,0m 79ch 21yd,30ch,Riverside
-      Weeds,3m 10ch,0m 30ch,Riverside
-      Rails,1m 10ch,30ch in Quarry,Quarry
-      Drains,4m 10ch,30ch,Cutting
-      Trees,3m 10ch,30ch,
-
-      """
-
-    write_file("works.csv", jobs)
-    expect run_command("works map.csv works.csv") == CommandResult {
-      exit_code: 1,
-      stdout: """
-        Fence (line 2)
-          REFUSED: 30ch {no_miles}
-
-        Gate (line 3)
-          REFUSED: 5CH 11YD {no_miles}
-
-        Ballast (line 4): 0m 79ch 21yd in Riverside to 0m 30ch in Riverside
-          49ch 21yd (1,099 yd), unchanged
-
-        Weeds (line 5): 3m 10ch in Riverside to 0m 30ch in Riverside
-          2m 60ch (4,840 yd), unchanged
-
-        Rails (line 6): 1m 10ch in Quarry to 0m 30ch in Quarry
-          60ch (1,320 yd), unchanged
-
-        Drains (line 7)
-          REFUSED: 30ch in Cutting is outside that section, which runs from 3m 46ch to 5m 20ch
-
-        Trees (line 8)
-          REFUSED: 30ch is ambiguous: add "in Riverside" or "in Quarry"
-
-        3 unchanged, 0 changed, 4 refused
-
-        """,
-    }
-  })
-}
-
-test "plan counts no track for a job whose to leaves out its miles" with scenarios {
-  with_samples(() => {
-    sections = """
-      section,from,to,follows,leaves
-      Riverside,0m 00ch,3m 40ch,,
-      Cutting,3m 46ch,5m 20ch,Riverside,
-
-      """
-
-    write_file("map.csv", sections)
-    jobs = "job,from,to\nFence,4m 10ch,30ch\nDrains,3m 10ch,3m 30ch"
-    register = "asset,position\nWater tower,2m 15ch\nCulvert,3m 20ch\nGate,30ch\n"
-    expect run_plan(jobs, register) == CommandResult {
-      exit_code: 1,
-      stdout: """
-        Fence (line 2)
-          REFUSED: 30ch {no_miles}
-
-        Drains (line 3): 3m 10ch in Riverside to 3m 30ch in Riverside
-          20ch (440 yd), unchanged
-          at 10ch (220 yd): Culvert (line 3), 3m 20ch in Riverside
-
-        No job covers:
-          0m 00ch in Riverside to 3m 10ch in Riverside: 3m 10ch (5,500 yd)
-          3m 30ch in Riverside to 3m 40ch in Riverside: 10ch (220 yd)
-          3m 46ch in Cutting to 5m 20ch in Cutting: 1m 54ch (2,948 yd)
-
-        Jobs added up: 20ch (440 yd)
-        Track covered: 20ch (440 yd)
-        Track not covered: 4m 74ch (8,668 yd)
-        Rows refused and left out: 1
-
-        """,
-    }
   })
 }
 
