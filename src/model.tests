@@ -228,55 +228,80 @@ pub fn Line.figures(self, from: Place, to: Place) -> Text {
   text
 }
 
-// A row of a works file or an asset register. An asset's `from` is the start of the line.
-pub data Record { name: Text, from: Reading, to: Reading, section: Text }
+// A row of each kind of file. `section` is its cell in that column.
+pub data Job { label: Text, from: Reading, to: Reading, section: Text }
+pub data Asset { label: Text, position: Reading, section: Text }
 
-fn Record.positions(self, shows_from: Bool) -> List<Reading> {
-  if shows_from { [@from, @to] } else { [@to] }
+pub fn Line.label(self, name: Str, row: Int) -> Text { "{name} (line {@style.line_of(row)})" }
+
+fn contradict_their_cell(positions: [Reading]) -> Bool {
+  positions.all(position => position.differs_from_cell)
 }
 
-fn Record.is_contradicted(self, shows_from: Bool) -> Bool {
-  @positions(shows_from).all(end => end.differs_from_cell)
-}
-
-// This is none if the row is refused.
-pub fn Record.ends(self, shows_from: Bool) -> (Place, Place)? {
-  if @is_contradicted(shows_from) { return none }
+// This is none if the job is refused.
+pub fn Job.ends(self) -> (Place, Place)? {
+  if contradict_their_cell([@from, @to]) { return none }
   (try @from.place, try @to.place)
 }
 
-pub fn Line.label(self, row: Int, record: Record) -> Text {
-  "{record.name} (line {@style.line_of(row)})"
+// This is none if the asset is refused.
+pub fn Asset.place(self) -> Place? {
+  if contradict_their_cell([@position]) { none } else { @position.place }
 }
 
-pub fn Line.entry(self, row: Int, record: Record, shows_from: Bool) -> Text {
-  label = @label(row, record)
-  if record.ends(shows_from) is some((from, to)) {
-    start = if shows_from { "{@place(from)} to " } else { "" }
-    return "{label}: {start}{@place(to)}\n{@figures(from, to)}"
-  }
+pub type Verdict = unchanged | changed | refused
+pub data Entry { verdict: Verdict, text: Text }
 
-  reasons: List<Text> = if record.is_contradicted(shows_from) {
-    ["the section column says \"{record.section}\", but no position in the row does"]
+fn Line.measured_entry(self, heading: Str, from: Place, to: Place) -> Entry {
+  is_same = measure(@map, from, to).yards == (to.mileage - from.mileage).abs()
+  Entry {
+    verdict: if is_same { :unchanged } else { :changed },
+    text: "{heading}\n{@figures(from, to)}",
+  }
+}
+
+fn refused_entry(label: Str, positions: [Reading], section: Str) -> Entry {
+  reasons: List<Text> = if contradict_their_cell(positions) {
+    ["the section column says \"{section}\", but no position in the row does"]
   } else {
-    record.positions(shows_from).filter_map(end => end.refusal)
+    positions.filter_map(position => position.refusal)
   }
 
-  "{label}\n{reasons.map(reason => "  REFUSED: {reason}\n").join("")}"
+  lines = reasons.map(reason => "  REFUSED: {reason}\n").join("")
+  Entry { verdict: :refused, text: "{label}\n{lines}" }
 }
 
-// The entries and the counts of a report, and whether it has a refusal.
-pub fn Line.report(self, records: [Record], shows_from: Bool) -> (Text, Bool) {
-  var text = "", unchanged = 0, changed = 0, refusals = 0
-  for row, record in records {
-    text.add("{@entry(row, record, shows_from)}\n")
-    if record.ends(shows_from) is some((from, to)) {
-      yards = measure(@map, from, to).yards
-      if yards == (to.mileage - from.mileage).abs() { unchanged += 1 } else { changed += 1 }
-    } else {
-      refusals += 1
-    }
-  }
+pub fn Line.job_entry(self, job: Job) -> Entry {
+  (from, to) = job.ends() else return refused_entry(job.label, [job.from, job.to], job.section)
+  @measured_entry("{job.label}: {@place(from)} to {@place(to)}", from, to)
+}
 
-  ("{text}{unchanged} unchanged, {changed} changed, {refusals} refused\n", refusals > 0)
+fn Line.start(self) -> Place { samples.every_place(@map)[0] }
+
+pub fn Line.asset_entry(self, asset: Asset) -> Entry {
+  place = asset.place() else return refused_entry(asset.label, [asset.position], asset.section)
+  @measured_entry("{asset.label}: {@place(place)}", @start(), place)
+}
+
+// All that a command prints.
+pub data Report { text: Text, has_refusal: Bool }
+
+fn report(title: Str, entries: [Entry]) -> Report {
+  body = entries.map(entry => "{entry.text}\n").join("")
+  unchanged = entries.count(entry => entry.verdict is :unchanged)
+  changed = entries.count(entry => entry.verdict is :changed)
+  refusals = entries.count(entry => entry.verdict is :refused)
+  Report {
+    text: "{title}{body}{unchanged} unchanged, {changed} changed, {refusals} refused\n",
+    has_refusal: refusals > 0,
+  }
+}
+
+pub fn Line.works_report(self, jobs: [Job]) -> Report {
+  report("", jobs.map(job => @job_entry(job)))
+}
+
+pub fn Line.assets_report(self, assets: [Asset]) -> Report {
+  title = "Distances are from the start of the line, {@place(@start())}.\n\n"
+  report(title, assets.map(asset => @asset_entry(asset)))
 }

@@ -1,6 +1,6 @@
 // What a plan should say, worked out from each job's walk, a yard at a time. It calls none of the
 // code that it's compared with.
-import ./model { Line, Record }
+import ./model { Asset, Job, Line, Report }
 import ./railway { Place }
 import ./samples
 
@@ -26,14 +26,14 @@ fn span(line: Line, yards: [Yard]) -> Text {
   "{line.place(yards[0].from)} to {line.place(yards[yards.size - 1].to)}"
 }
 
-fn asset_lines(line: Line, steps: [Place], assets: [Record]) -> Text {
+fn asset_lines(line: Line, steps: [Place], assets: [Asset]) -> Text {
   var found = List<(Int, Int, Text)>()
   for row, asset in assets {
-    (_, place) = asset.ends(shows_from: false) else continue
+    place = asset.place() else continue
     paces = samples.paced_from(line.map, place)
     at = steps.find_where(step => paces.get(step) == 0) else continue
     yards = yards_of(steps[..at + 1]).size
-    text = "  at {line.length(yards)}: {line.label(row, asset)}, {line.place(place)}\n"
+    text = "  at {line.length(yards)}: {asset.label}, {line.place(place)}\n"
     found.push((yards, row, text))
   }
 
@@ -52,9 +52,8 @@ fn stretch_lines(line: Line, yards: [Yard]) -> Text {
   text
 }
 
-// The whole report, and whether it has a refusal.
-pub fn report(line: Line, jobs: [Record], assets: [Record]) -> (Text, Bool) {
-  walks = jobs.map(job => match job.ends(shows_from: true) {
+pub fn report(line: Line, jobs: [Job], assets: [Asset]) -> Report {
+  walks = jobs.map(job => match job.ends() {
     some((from, to)) => samples.walk(line.map, from, to)
     none => List<Place>()
   })
@@ -62,20 +61,20 @@ pub fn report(line: Line, jobs: [Record], assets: [Record]) -> (Text, Bool) {
   tracks = walks.map(steps => yards_of(steps))
   var text = "", refusals = walks.count(steps => steps.is_empty())
   for row, job in jobs {
-    text.add(line.entry(row, job, shows_from: true) + asset_lines(line, walks[row], assets))
+    text.add(line.job_entry(job).text + asset_lines(line, walks[row], assets))
     for other, theirs in tracks {
       both = tracks[row].filter(yard => is_on(theirs, yard))
       if other == row or both.is_empty() { continue }
-      text.add("  shares {line.length(both.size)} with {line.label(other, jobs[other])}: ")
+      text.add("  shares {line.length(both.size)} with {jobs[other].label}: ")
       text.add("{span(line, both)}\n")
     }
 
     text.add("\n")
   }
 
-  for row, asset in assets {
-    if asset.ends(shows_from: false) is not none { continue }
-    text.add("Asset {line.entry(row, asset, shows_from: false)}\n")
+  for asset in assets {
+    if asset.place() is not none { continue }
+    text.add("Asset {line.asset_entry(asset).text}\n")
     refusals += 1
   }
 
@@ -86,5 +85,6 @@ pub fn report(line: Line, jobs: [Record], assets: [Record]) -> (Text, Bool) {
   text.add("Jobs added up: {line.length(tracks.sum(yards => yards.size))}\n")
   text.add("Track covered: {line.length(covered.size)}\n")
   text.add("Track not covered: {line.length(left.size)}\n")
-  ("{text}Rows refused and left out: {refusals}\n", refusals > 0)
+  text.add("Rows refused and left out: {refusals}\n")
+  Report { text, has_refusal: refusals > 0 }
 }

@@ -2,7 +2,7 @@
 import server/scenarios { CommandResult, run_command, write_file }
 import ../exports { Style }
 import ../main { failed, with_map }
-import ../model { Beside, Line, Reading, Record, Written }
+import ../model { Asset, Beside, Job, Line, Report, Written }
 import ../plan_model
 import ../samples { Scale, SectionPlan }
 
@@ -33,40 +33,40 @@ test "distance says what the model does" (drawn: Drawn, pairs: [(Written, Writte
 // The heading of the column that holds each row's section. One that's headed `district` is ignored.
 type LastColumn = section | district
 
-fn write_works(line: Line, last: LastColumn, jobs: [(Written, Written, Beside)]) -> List<Record> {
-  var written = List<Record>(), rows = List<List<Text>>()
-  for at, (from, to, beside) in jobs {
-    cell = if last is :section { line.cell(beside) } else { "" }
-    start = line.read(from, cell)
+// Names are reused, since nothing says that they can't be.
+fn row_name(kind: Str, at: Int) -> Text { "{kind} {at % 3}" }
 
-    // Names are reused, since nothing says that they can't be.
-    job = Record {
-      name: "Job {at % 3}",
-      from: start,
-      to: line.read_to(start, to, cell),
-      section: cell,
-    }
-
-    rows.push([job.name, job.from.text, job.to.text, line.cell(beside)])
-    written.push(job)
+fn write_works(line: Line, last: LastColumn, jobs: [(Written, Written, Beside)]) -> List<Job> {
+  var written = List<Job>(), rows = List<List<Text>>()
+  for at, (start, end, beside) in jobs {
+    name = row_name("Job", at)
+    section = if last is :section { line.cell(beside) } else { "" }
+    from = line.read(start, section)
+    to = line.read_to(from, end, section)
+    rows.push([name, from.text, to.text, line.cell(beside)])
+    written.push(Job { label: line.label(name, at), from, to, section })
   }
 
   write_file("works.csv", line.style.sheet(["job", "from", "to", last.name], rows))
   written
 }
 
-fn write_assets(line: Line, last: LastColumn, assets: [(Written, Beside)]) -> List<Record> {
-  from = Reading { text: "", place: samples.every_place(line.map)[0] }
-  var written = List<Record>(), rows = List<List<Text>>()
+fn write_assets(line: Line, last: LastColumn, assets: [(Written, Beside)]) -> List<Asset> {
+  var written = List<Asset>(), rows = List<List<Text>>()
   for at, (place, beside) in assets {
-    cell = if last is :section { line.cell(beside) } else { "" }
-    asset = Record { name: "Asset {at % 3}", from, to: line.read(place, cell), section: cell }
-    rows.push([asset.name, asset.to.text, line.cell(beside)])
-    written.push(asset)
+    name = row_name("Asset", at)
+    section = if last is :section { line.cell(beside) } else { "" }
+    position = line.read(place, section)
+    rows.push([name, position.text, line.cell(beside)])
+    written.push(Asset { label: line.label(name, at), position, section })
   }
 
   write_file("assets.csv", line.style.sheet(["asset", "position", last.name], rows))
   written
+}
+
+fn printing(report: Report) -> CommandResult {
+  CommandResult { stdout: report.text, exit_code: if report.has_refusal { 1 } else { 0 } }
 }
 
 test "works says what the model does" (
@@ -75,9 +75,8 @@ test "works says what the model does" (
   jobs: List<(Written, Written, Beside)>,
 ) with scenarios {
   with_drawn_map(drawn, line => {
-    (stdout, has_refusal) = line.report(write_works(line, last, jobs), shows_from: true)
-    expect run_command("works map.csv works.csv")
-      == CommandResult { stdout, exit_code: if has_refusal { 1 } else { 0 } }
+    written = write_works(line, last, jobs)
+    expect run_command("works map.csv works.csv") == printing(line.works_report(written))
   })
 }
 
@@ -87,12 +86,8 @@ test "assets says what the model does" (
   assets: List<(Written, Beside)>,
 ) with scenarios {
   with_drawn_map(drawn, line => {
-    origin = samples.every_place(line.map)[0]
-    (entries, has_refusal) = line.report(write_assets(line, last, assets), shows_from: false)
-    expect run_command("assets map.csv assets.csv") == CommandResult {
-      stdout: "Distances are from the start of the line, {line.place(origin)}.\n\n{entries}",
-      exit_code: if has_refusal { 1 } else { 0 },
-    }
+    written = write_assets(line, last, assets)
+    expect run_command("assets map.csv assets.csv") == printing(line.assets_report(written))
   })
 }
 
@@ -111,8 +106,7 @@ test "plan says what the model does" (
     all_jobs = jobs + good_jobs.map(((from, to)) => (on_track(from), on_track(to), Beside.empty))
     all_assets = assets + good_assets.map(pick => (on_track(pick), Beside.empty))
     (works, register) = (write_works(line, last, all_jobs), write_assets(line, last, all_assets))
-    (stdout, has_refusal) = plan_model.report(line, works, register)
     expect run_command("plan map.csv works.csv assets.csv")
-      == CommandResult { stdout, exit_code: if has_refusal { 1 } else { 0 } }
+      == printing(plan_model.report(line, works, register))
   })
 }
