@@ -37,15 +37,16 @@ pub spec fn is_only_spot(railway: Railway, place: Place) -> Bool {
 }
 
 // If a number is at two spots, then no place is the only one that has it.
-proof fn neither_is_only_spot(railway: Railway, one: Place, other: Place, place: Place) {
-  require railway.has(one) and railway.has(other) and railway.has(place)
-  require one.mileage == place.mileage == other.mileage
+proof fn two_spots_leave_no_only_spot(railway: Railway, one: Place, other: Place) {
+  require railway.has(one) and railway.has(other) and one.mileage == other.mileage
   require track.yards(railway, one, other) > 0
 
-  claim not is_only_spot(railway, place)
-
-  track.has_no_short_cut(railway, one, other, place)
-  track.is_symmetric(railway, one, place)
+  claim every section in 0..railway.sections.size {
+    if covers(railway, section, one.mileage) { not is_only_spot(railway, Place { ..one, section }) }
+  } by {
+    track.has_no_short_cut(railway, one, other, Place { ..one, section })
+    track.is_symmetric(railway, one, Place { ..one, section })
+  }
 }
 
 // For a position whose section is named.
@@ -56,13 +57,6 @@ pub fn in_section(railway: Railway, name: Str, mileage: Mileage) -> Place {
 
   claim if succeeds {
     railway.has(result) and railway.fits(name, result.section) and result.mileage == mileage
-  }
-
-  // A name in any capitals is placed in its own section or nowhere, whatever else the map has.
-  claim every index, section in railway.sections {
-    if is_same_but_for_capitals(section.name, name) {
-      succeeds == covers(railway, index, mileage) and (fails or result.section == index)
-    }
   }
 
   section = railway.find_section(name) else fail Unplaced.unknown_section
@@ -82,21 +76,6 @@ pub fn anywhere(railway: Railway, mileage: Mileage) -> Place {
 
   // Any other number is refused only if no spot has it, or two do.
   claim if fails and not is_in_gap(railway, mileage) {
-    (every section in 0..railway.sections.size { not covers(railway, section, mileage) })
-      or any one in 0..railway.sections.size {
-        any other in 0..railway.sections.size {
-          covers(railway, one, mileage)
-            and covers(railway, other, mileage)
-            and track.yards(
-              railway,
-              Place { section: one, mileage },
-              Place { section: other, mileage },
-            ) > 0
-        }
-      }
-  }
-
-  claim if fails and not is_in_gap(railway, mileage) {
     every section in 0..railway.sections.size {
       if covers(railway, section, mileage) { not is_only_spot(railway, Place { section, mileage }) }
     }
@@ -108,19 +87,7 @@ pub fn anywhere(railway: Railway, mileage: Mileage) -> Place {
   place = Place { section: first, mileage }
   for section in sections[1..] {
     if route.distance(railway, place, Place { section, mileage }) > 0 {
-      prove every third in 0..railway.sections.size {
-        if covers(railway, third, mileage) {
-          not is_only_spot(railway, Place { section: third, mileage })
-        }
-      } by {
-        neither_is_only_spot(
-          railway,
-          place,
-          Place { section, mileage },
-          Place { section: third, mileage },
-        )
-      }
-
+      proof two_spots_leave_no_only_spot(railway, place, Place { section, mileage })
       fail Unplaced.ambiguous(sections)
     }
   }

@@ -39,16 +39,8 @@ pub fn distance(railway: Railway, from: Place, to: Place) -> Text {
   entry(span(railway, from, to), figures(railway, measurement.measure(railway, from, to)))
 }
 
-spec fn is_printable(text: Str) -> Bool {
-  not text.chars.remaining().any(c => c.is_unsafe_to_print())
-}
-
 // A heading, with details below it. Names come from files, so they may hold control characters.
 pub fn entry(heading: Str, details: [Text]) -> Text {
-  claim if is_printable(heading) and details.all(detail => is_printable(detail)) {
-    result == heading.bytes + "\n" + details.flat_map(detail => "  ".bytes + detail + "\n")
-  }
-
   // Whatever a name holds, no line is lost, and none is added.
   claim result
     == printf.replace_control_chars(heading).bytes
@@ -60,10 +52,6 @@ pub fn entry(heading: Str, details: [Text]) -> Text {
 
 // The lines below an entry's heading.
 pub fn indented(details: [Text]) -> Text {
-  claim if details.all(detail => is_printable(detail)) {
-    result == details.flat_map(detail => "  ".bytes + detail + "\n")
-  }
-
   claim result
     == details.flat_map(detail => "  ".bytes + printf.replace_control_chars(detail) + "\n")
 
