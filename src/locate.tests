@@ -1,6 +1,6 @@
 import ./model
 import ./railway { Join, Section }
-import ./samples { SectionPlan, cutting, deviation, mileage, place, quarry, riverside, valley }
+import ./samples { SectionSketch, cutting, deviation, mileage, place, quarry, riverside, valley }
 
 test "a position that occurs once needs no section" {
   expect anywhere(valley(), mileage(4, 79)) == place(cutting, 4, 79)
@@ -45,10 +45,10 @@ test "a named section is never swapped for one that has the number" {
 }
 
 test "a number is accepted just when it marks one spot and isn't in a gap" (
-  plans: List<SectionPlan>,
+  sketches: List<SectionSketch>,
 ) {
   // At twice the size, even the shortest gap has a number in it.
-  map = samples.stretched(samples.planned(plans), 2)
+  map = samples.stretched(samples.sketched(sketches), 2)
   for number in 0..=32 {
     spots = samples.every_place(map).filter(spot => spot.mileage == number)
     if model.gaps_with(map, number) is [(_, after), ..] {

@@ -1,5 +1,5 @@
 import ./exports { Style }
-import ./samples { Scale, SectionPlan, valley_map }
+import ./samples { Scale, SectionSketch, valley_map }
 
 const headings = "section,from,to,follows,leaves\n"
 
@@ -12,11 +12,11 @@ expect read(valley_map) == samples.valley()
 expect read("\u{feff}\u{feff}" + valley_map.replace("note", "note\u{a0}")) == samples.valley()
 
 test "every map reads back, however it's written" (
-  plans: List<SectionPlan>,
+  sketches: List<SectionSketch>,
   scale: Scale,
   style: Style,
 ) {
-  map = samples.stretched(samples.planned(plans), scale.times)
+  map = samples.stretched(samples.sketched(sketches), scale.times)
   expect read(style.map(map)) == map
 }
 

@@ -4,7 +4,7 @@ import ./railway { Place, Railway }
 import ./route { Leg, Route }
 import ./track
 
-pub type Reason =
+pub type Cause =
   // The numbers jump at a break or a junction, though no track is covered.
   | crossing(from: Place, to: Place)
   // The route doubles back, so subtraction took this leg off when it should have added it.
@@ -14,7 +14,7 @@ pub type Reason =
   | ends_reversed
 
 // Yards to add to the old figure, or if they're negative, to take off it.
-pub data Adjustment { reason: Reason, yards: Int }
+pub data Adjustment { cause: Cause, yards: Int }
 
 pub data Measurement { yards: Int, old_yards: Int, adjustments: List<Adjustment> }
 
@@ -32,17 +32,17 @@ spec fn direction(legs: [Leg], from: Place, to: Place) -> Int {
 
 // What a walk along these legs meets, in order: each join that it crosses, and each leg that runs
 // against the direction.
-spec fn reasons_along(legs: [Leg], forward: Int) -> [Reason] {
+spec fn causes_along(legs: [Leg], forward: Int) -> [Cause] {
   leg = legs.last() else return []
   earlier = legs[..legs.size - 1]
-  var reasons = reasons_along(earlier, forward)
-  if earlier.last() is some(before) { reasons += [Reason.crossing(before.last(), leg.first())] }
-  if forward * (leg.to - leg.from) < 0 { reasons += [Reason.doubled_back(leg)] }
-  reasons
+  var causes = causes_along(earlier, forward)
+  if earlier.last() is some(before) { causes += [Cause.crossing(before.last(), leg.first())] }
+  if forward * (leg.to - leg.from) < 0 { causes += [Cause.doubled_back(leg)] }
+  causes
 }
 
-// An adjustment is never a balancing figure. Its size and its sign follow from its reason.
-spec fn Reason.worth(self, forward: Int, old_yards: Int) -> Int {
+// An adjustment is never a balancing figure. Its size and its sign follow from its cause.
+spec fn Cause.worth(self, forward: Int, old_yards: Int) -> Int {
   match self {
     :crossing(from, to) => forward * (from.mileage - to.mileage)
     :doubled_back(leg) => 2 * (leg.to - leg.from).abs()
@@ -55,11 +55,11 @@ pub spec fn Measurement.is_between(self, railway: Railway, from: Place, to: Plac
   if not railway.has(from) or not railway.has(to) { return false }
   legs = route.legs_between(railway, from, to)
   forward = direction(legs, from, to)
-  ending = if forward * (to.mileage - from.mileage) < 0 { [Reason.ends_reversed] } else { [] }
+  ending = if forward * (to.mileage - from.mileage) < 0 { [Cause.ends_reversed] } else { [] }
   @yards == track.yards(railway, from, to)
     and @old_yards == (to.mileage - from.mileage).abs()
-    and @adjustments.map(each => each.reason) == reasons_along(legs, forward) + ending
-    and every each in @adjustments { each.yards == each.reason.worth(forward, @old_yards) }
+    and @adjustments.map(each => each.cause) == causes_along(legs, forward) + ending
+    and every each in @adjustments { each.yards == each.cause.worth(forward, @old_yards) }
 }
 
 // Whether a route covers some track, and only ever heads away from the start of the line, or only
@@ -89,14 +89,14 @@ pub fn measure(railway: Railway, from: Place, to: Place) -> Measurement {
 
   claim result.old_yards + result.adjustments.sum(each => each.yards) == result.yards
   claim every each in result.adjustments {
-    if each.reason is :crossing(before, after) { route.are_joined(railway, before, after) }
+    if each.cause is :crossing(before, after) { route.are_joined(railway, before, after) }
   }
 
   // Going straight up or down the line, a gap never adds yards, a repeat never takes them off, and
   // nothing is put down to doubling back.
   claim if is_one_way(route.legs_between(railway, from, to)) {
     every each in result.adjustments {
-      match each.reason {
+      match each.cause {
         :crossing(before, after) => each.yards == overlap(before, after)
         :doubled_back(_) => false
         :ends_reversed => true
@@ -114,7 +114,7 @@ pub fn measure(railway: Railway, from: Place, to: Place) -> Measurement {
 
   var adjustments = List<Adjustment>()
   for at, leg in legs {
-    invariant adjustments.map(each => each.reason) == reasons_along(legs[..at], forward)
+    invariant adjustments.map(each => each.cause) == causes_along(legs[..at], forward)
     invariant adjustments.sum(each => each.yards)
       == legs[..at].sum(done => done.yards())
         - if at == 0 { 0 } else { advance(is_rising, from.mileage, legs[at - 1].to) }
@@ -122,16 +122,16 @@ pub fn measure(railway: Railway, from: Place, to: Place) -> Measurement {
     if at > 0 {
       before = legs[at - 1].last()
       jump = advance(is_rising, before.mileage, leg.from)
-      adjustments.push(Adjustment { reason: :crossing(before, leg.first()), yards: -jump })
+      adjustments.push(Adjustment { cause: :crossing(before, leg.first()), yards: -jump })
     }
 
     if advance(is_rising, leg.from, leg.to) < 0 {
-      adjustments.push(Adjustment { reason: :doubled_back(leg), yards: 2 * leg.yards() })
+      adjustments.push(Adjustment { cause: :doubled_back(leg), yards: 2 * leg.yards() })
     }
   }
 
   if advance(is_rising, from.mileage, to.mileage) < 0 {
-    adjustments.push(Adjustment { reason: :ends_reversed, yards: -2 * old_yards })
+    adjustments.push(Adjustment { cause: :ends_reversed, yards: -2 * old_yards })
   }
 
   Measurement { yards: found.yards(), old_yards, adjustments }

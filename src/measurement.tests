@@ -1,5 +1,5 @@
 import ./model
-import ./samples { SectionPlan, cutting, deviation, mileage, place, quarry, riverside, valley }
+import ./samples { SectionSketch, cutting, deviation, mileage, place, quarry, riverside, valley }
 
 // The old figure, each adjustment and the new figure, in chains.
 fn account(from: Place, to: Place) -> (Int, List<Int>, Int) {
@@ -19,14 +19,14 @@ test "a gap takes its length off, and a repeat adds its own, going either way" {
 test "within a repeat, the farther end may have the lower number" {
   (from, to) = (place(cutting, 5, 10), place(deviation, 5, 5))
   expect account(from, to) == (5, [20, -10], 15)
-  expect measure(valley(), from, to).adjustments.map(each => each.reason)
+  expect measure(valley(), from, to).adjustments.map(each => each.cause)
     == [:crossing(place(cutting, 5, 20), place(deviation, 5, 0)), :ends_reversed]
 }
 
 test "a leg that doubles back is put right twice over" {
   (from, to) = (place(cutting, 5, 0), place(quarry, 0, 30))
   expect account(from, to) == (370, [-330, 60], 100)
-  expect measure(valley(), from, to).adjustments[1].reason
+  expect measure(valley(), from, to).adjustments[1].cause
     == :doubled_back(Leg { section: quarry, from: 0, to: mileage(0, 30) })
 }
 
@@ -41,8 +41,8 @@ test "a gap adds yards if it's crossed backward to reach a branch" {
   expect measured.adjustments.map(each => each.yards / 22) == [6, 0]
 }
 
-test "every account is what walking the route finds" (plans: List<SectionPlan>, pick: u8) {
-  map = samples.planned(plans)
+test "every account is what walking the route finds" (sketches: List<SectionSketch>, pick: u8) {
+  map = samples.sketched(sketches)
   places = samples.every_place(map)
   from = places[Int(pick) % places.size]
   for to in places {
@@ -50,8 +50,11 @@ test "every account is what walking the route finds" (plans: List<SectionPlan>, 
   }
 }
 
-test "every account balances, and lists each crossing once" (plans: List<SectionPlan>, pick: u8) {
-  map = samples.planned(plans)
+test "every account balances, and lists each crossing once" (
+  sketches: List<SectionSketch>,
+  pick: u8,
+) {
+  map = samples.sketched(sketches)
   places = samples.every_place(map)
   from = places[Int(pick) % places.size]
   paces = samples.paced_from(map, from)
@@ -61,7 +64,7 @@ test "every account balances, and lists each crossing once" (plans: List<Section
 
     var section = from.section
     for each in measured.adjustments {
-      :crossing(before, after) = each.reason else continue
+      :crossing(before, after) = each.cause else continue
       expect before.section == section
       section = after.section
     }

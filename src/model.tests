@@ -1,7 +1,7 @@
 // What the program should say, worked out slowly from a walk along the track. It calls none of the
 // code that it's compared with.
 import ./exports { Style }
-import ./measurement { Adjustment, Measurement, Reason }
+import ./measurement { Adjustment, Cause, Measurement }
 import ./railway { Place, Railway }
 import ./route { Leg }
 import ./samples
@@ -23,25 +23,25 @@ pub fn measure(railway: Railway, from: Place, to: Place) -> Measurement {
   for at, leg in legs {
     counted = forward * (leg.to - leg.from)
     if counted < 0 {
-      adjustments.push(Adjustment { reason: :doubled_back(leg), yards: -2 * counted })
+      adjustments.push(Adjustment { cause: :doubled_back(leg), yards: -2 * counted })
     }
 
     next = legs.get(at + 1) else break
     before = Place { section: leg.section, mileage: leg.to }
     after = Place { section: next.section, mileage: next.from }
     jump = forward * (next.from - leg.to)
-    adjustments.push(Adjustment { reason: :crossing(before, after), yards: -jump })
+    adjustments.push(Adjustment { cause: :crossing(before, after), yards: -jump })
   }
 
   subtracted = forward * (to.mileage - from.mileage)
   if subtracted < 0 {
-    adjustments.push(Adjustment { reason: :ends_reversed, yards: 2 * subtracted })
+    adjustments.push(Adjustment { cause: :ends_reversed, yards: 2 * subtracted })
   }
 
   Measurement { yards: yards_up + yards_down, old_yards: subtracted.abs(), adjustments }
 }
 
-// A planned railway, which the program is given with every number multiplied by `times`. The model
+// A sketched railway, which the program is given with every number multiplied by `times`. The model
 // walks the small one, and multiplies the figures as it writes them.
 pub data Line { map: Railway, times: Int, style: Style }
 
@@ -180,7 +180,7 @@ fn Line.amount(self, small_yards: Int, shows_zero_miles: Bool = false) -> Text {
 
 fn Line.milepost(self, number: Int) -> Text { @amount(number, shows_zero_miles: true) }
 
-pub fn Line.length(self, yards: Int) -> Text {
+pub fn Line.length_with_yards(self, yards: Int) -> Text {
   "{@amount(yards)} ({(yards * @times).with_commas()} yd)"
 }
 
@@ -188,8 +188,8 @@ pub fn Line.place(self, place: Place) -> Text {
   "{@milepost(place.mileage)} in {@map.sections[place.section].name}"
 }
 
-fn Line.reason(self, reason: Reason) -> Text {
-  match reason {
+fn Line.cause_in_words(self, cause: Cause) -> Text {
+  match cause {
     :crossing(from, to) => {
       (inner, outer) = if from.section < to.section { (from, to) } else { (to, from) }
       section = @map.sections[outer.section]
@@ -215,14 +215,14 @@ fn Line.reason(self, reason: Reason) -> Text {
 // The lines below an entry's heading.
 pub fn Line.figures(self, from: Place, to: Place) -> Text {
   Measurement { yards, old_yards, adjustments } = measure(@map, from, to)
-  if yards == old_yards { return "  {@length(yards)}, unchanged\n" }
+  if yards == old_yards { return "  {@length_with_yards(yards)}, unchanged\n" }
 
   amounts =
     adjustments.map(each => "{if each.yards < 0 { "-" } else { "+" }}{@amount(each.yards.abs())}")
   width = amounts.map(amount => amount.size).max() else 0
-  var text = "  {@length(yards)}, was {@length(old_yards)}\n"
+  var text = "  {@length_with_yards(yards)}, was {@length_with_yards(old_yards)}\n"
   for at, each in adjustments {
-    text.add("    {amounts[at].pad_start(width)}  {@reason(each.reason)}\n")
+    text.add("    {amounts[at].pad_start(width)}  {@cause_in_words(each.cause)}\n")
   }
 
   text

@@ -33,7 +33,7 @@ fn asset_lines(line: Line, steps: [Place], assets: [Asset]) -> Text {
     paces = samples.paced_from(line.map, place)
     at = steps.find_where(step => paces.get(step) == 0) else continue
     yards = yards_of(steps[..at + 1]).size
-    text = "  at {line.length(yards)}: {asset.label}, {line.place(place)}\n"
+    text = "  at {line.length_with_yards(yards)}: {asset.label}, {line.place(place)}\n"
     found.push((yards, row, text))
   }
 
@@ -45,7 +45,7 @@ fn stretch_lines(line: Line, yards: [Yard]) -> Text {
   var text = "", start = 0
   for at, yard in yards {
     if yards.get(at + 1)?.from == yard.to { continue }
-    text.add("  {span(line, yards[start..at + 1])}: {line.length(at + 1 - start)}\n")
+    text.add("  {span(line, yards[start..at + 1])}: {line.length_with_yards(at + 1 - start)}\n")
     start = at + 1
   }
 
@@ -65,7 +65,7 @@ pub fn report(line: Line, jobs: [Job], assets: [Asset]) -> Report {
     for other, theirs in tracks {
       both = tracks[row].filter(yard => is_on(theirs, yard))
       if other == row or both.is_empty() { continue }
-      text.add("  shares {line.length(both.size)} with {jobs[other].label}: ")
+      text.add("  shares {line.length_with_yards(both.size)} with {jobs[other].label}: ")
       text.add("{span(line, both)}\n")
     }
 
@@ -82,9 +82,9 @@ pub fn report(line: Line, jobs: [Job], assets: [Asset]) -> Report {
   covered = whole.filter(yard => tracks.any(yards => is_on(yards, yard)))
   left = whole.filter(yard => not covered.has(yard))
   if not left.is_empty() { text.add("No job covers:\n{stretch_lines(line, left)}\n") }
-  text.add("Jobs added up: {line.length(tracks.sum(yards => yards.size))}\n")
-  text.add("Track covered: {line.length(covered.size)}\n")
-  text.add("Track not covered: {line.length(left.size)}\n")
+  text.add("Jobs added up: {line.length_with_yards(tracks.sum(yards => yards.size))}\n")
+  text.add("Track covered: {line.length_with_yards(covered.size)}\n")
+  text.add("Track not covered: {line.length_with_yards(left.size)}\n")
   text.add("Rows refused and left out: {refusals}\n")
   Report { text, has_refusal: refusals > 0 }
 }

@@ -33,14 +33,15 @@ fn stop_line(railway: Railway, plan: Plan, stop: Stop) -> Text {
   claim result == stop_text(railway, plan, stop)
 
   label = plan.assets[stop.asset].label
-  "at {report.length(stop.yards)}: {label}, {position.write(railway, stop.place)}"
+  "at {report.length_with_yards(stop.yards)}: {label}, {position.write(railway, stop.place)}"
 }
 
 fn share_line(railway: Railway, plan: Plan, share: Share) -> Text {
   claim result == share_text(railway, plan, share)
 
   label = plan.jobs[share.job].label
-  "shares {report.length(share.yards)} with {label}: {report.span(railway, share.from, share.to)}"
+  span = report.span(railway, share.from, share.to)
+  "shares {report.length_with_yards(share.yards)} with {label}: {span}"
 }
 
 fn asset_entry(railway: Railway, asset: Asset) -> Text {
@@ -62,16 +63,17 @@ fn uncovered_part(railway: Railway, stretches: [Leg]) -> Text {
 fn stretch_line(railway: Railway, stretch: Leg) -> Text {
   claim result == stretch_text(railway, stretch)
 
-  "{report.span(railway, stretch.first(), stretch.last())}: {report.length(stretch.yards())}"
+  span = report.span(railway, stretch.first(), stretch.last())
+  "{span}: {report.length_with_yards(stretch.yards())}"
 }
 
 fn totals_part(totals: Totals) -> Text {
   claim result == totals_text(totals)
 
   """
-    Jobs added up: {report.length(totals.added_up)}
-    Track covered: {report.length(totals.covered)}
-    Track not covered: {report.length(totals.not_covered)}
+    Jobs added up: {report.length_with_yards(totals.added_up)}
+    Track covered: {report.length_with_yards(totals.covered)}
+    Track not covered: {report.length_with_yards(totals.not_covered)}
     Rows refused and left out: {totals.refused_rows}
 
     """

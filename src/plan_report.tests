@@ -1,7 +1,7 @@
 import ./records
 import ./samples { valley }
 
-fn planned(works: Str, assets: Str) -> Text {
+fn report_on(works: Str, assets: Str) -> Text {
   map = valley()
   text(map, plan.make(map, records.jobs(map, works), records.assets(map, assets)))
 }
@@ -21,7 +21,7 @@ test "a refused row has its entry, and adds nothing" {
     Lamp,4m 62ch,Quarry
     """
 
-  expect planned(works, assets) == """
+  expect report_on(works, assets) == """
     Trees (line 2)
       REFUSED: 5m 10ch is ambiguous: add "in Cutting" or "in Deviation"
 
@@ -58,7 +58,7 @@ test "with no jobs, each section is one stretch, whatever junctions it has" {
 
   assets = "asset,position\nWater tower,2m 15ch\n"
 
-  expect planned(works, assets) == """
+  expect report_on(works, assets) == """
     No job covers:
       0m 00ch in Riverside to 3m 40ch in Riverside: 3m 40ch (6,160 yd)
       3m 46ch in Cutting to 5m 20ch in Cutting: 1m 54ch (2,948 yd)
@@ -83,7 +83,7 @@ test "a job that ends at a break has the assets on both sides of it, but none be
     Culvert,3m 30ch
     """
 
-  expect planned("job,from,to\nDrains,3m 30ch,3m 40ch\n", assets).starts_with("""
+  expect report_on("job,from,to\nDrains,3m 30ch,3m 40ch\n", assets).starts_with("""
     Drains (line 2): 3m 30ch in Riverside to 3m 40ch in Riverside
       10ch (220 yd), unchanged
       at 0ch (0 yd): Culvert (line 6), 3m 30ch in Riverside
@@ -107,7 +107,7 @@ test "a job lists its assets, and then the jobs that it shares track with" {
     Water tower,2m 15ch
     """
 
-  expect planned(works, assets) == """
+  expect report_on(works, assets) == """
     Drains (line 2): 3m 20ch in Riverside to 3m 60ch in Cutting
       34ch (748 yd), was 40ch (880 yd)
         -6ch  gap: 3m 40ch in Riverside is 3m 46ch in Cutting (curve eased)
@@ -149,7 +149,7 @@ test "assets and shared track follow each job's own direction, through a repeat"
     Sign,5m 12ch in Cutting
     """
 
-  expect planned(works, assets) == """
+  expect report_on(works, assets) == """
     Trees (line 2): 5m 15ch in Deviation to 5m 12ch in Cutting
       23ch (506 yd), was 3ch (66 yd)
         +20ch  repeat: 5m 00ch in Deviation is 5m 20ch in Cutting
@@ -199,7 +199,7 @@ test "points are on every job that reaches them, and meeting there isn't sharing
     Lever,4m 10ch,
     """
 
-  expect planned(works, assets) == """
+  expect report_on(works, assets) == """
     Resleeper (line 2): 4m 00ch in Cutting to 4m 30ch in Cutting
       30ch (660 yd), unchanged
       at 10ch (220 yd): Points (line 2), 0m 00ch in Quarry
@@ -256,7 +256,7 @@ test "shared track is written in the sections of its yards, and full cover lists
 
   assets = "asset,position\n"
 
-  expect planned(works, assets) == """
+  expect report_on(works, assets) == """
     Spray (line 2): 0m 00ch in Riverside to 8m 00ch in Deviation
       8m 14ch (14,388 yd), was 8m 00ch (14,080 yd)
          -6ch  gap: 3m 40ch in Riverside is 3m 46ch in Cutting (curve eased)
@@ -286,7 +286,7 @@ test "shared track is written in the sections of its yards, and full cover lists
 
 test "a control character in a name is replaced wherever the name is shown" {
   shown =
-    planned("job,from,to\n\"A\nB\",2m,3m\nC,2m,3m\n", "asset,position\nHut\x1b,2m\nLamp\x07,9m\n")
+    report_on("job,from,to\n\"A\nB\",2m,3m\nC,2m,3m\n", "asset,position\nHut\x1b,2m\nLamp\x07,9m\n")
 
   expect shown.contains("\n  at 0ch (0 yd): Hut\u{fffd} (line 2), 2m 00ch in Riverside\n")
   expect shown.contains("\n  shares 1m 00ch (1,760 yd) with A\u{fffd}B (line 2): 2m 00ch in ")

@@ -4,7 +4,7 @@ part of plan_report
 spec fn stop_text(railway: Railway, plan: Plan, stop: Stop) -> [u8] {
   asset = plan.assets.get(stop.asset) else return []
   "at ".bytes
-    + report.length_text(stop.yards)
+    + report.length_with_yards_text(stop.yards)
     + ": "
     + asset.label
     + ", "
@@ -14,7 +14,7 @@ spec fn stop_text(railway: Railway, plan: Plan, stop: Stop) -> [u8] {
 spec fn share_text(railway: Railway, plan: Plan, share: Share) -> [u8] {
   job = plan.jobs.get(share.job) else return []
   "shares ".bytes
-    + report.length_text(share.yards)
+    + report.length_with_yards_text(share.yards)
     + " with "
     + job.label
     + ": "
@@ -24,7 +24,7 @@ spec fn share_text(railway: Railway, plan: Plan, share: Share) -> [u8] {
 spec fn stretch_text(railway: Railway, stretch: Leg) -> [u8] {
   report.span_text(railway, stretch.first(), stretch.last())
     + ": "
-    + report.length_text((stretch.to - stretch.from).abs())
+    + report.length_with_yards_text((stretch.to - stretch.from).abs())
 }
 
 // The entry that `works` gives the job, and then a line for each of its stops and its shares.
@@ -64,11 +64,11 @@ spec fn is_uncovered_part(text: [u8], railway: Railway, stretches: [Leg]) -> Boo
 
 spec fn totals_text(totals: Totals) -> [u8] {
   "Jobs added up: ".bytes
-    + report.length_text(totals.added_up)
+    + report.length_with_yards_text(totals.added_up)
     + "\nTrack covered: "
-    + report.length_text(totals.covered)
+    + report.length_with_yards_text(totals.covered)
     + "\nTrack not covered: "
-    + report.length_text(totals.not_covered)
+    + report.length_with_yards_text(totals.not_covered)
     + "\nRows refused and left out: "
     + signed_decimal(totals.refused_rows)
     + "\n"

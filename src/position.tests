@@ -1,6 +1,6 @@
 import ./railway { Join, Section }
 import ./old_module { OldModule }
-import ./samples { SectionPlan, cutting, deviation, mileage, place, quarry, valley }
+import ./samples { SectionSketch, cutting, deviation, mileage, place, quarry, valley }
 
 fn refusal(text: Str) -> Text {
   map = valley()
@@ -66,22 +66,23 @@ test "a section's name may itself have the word in" {
   expect read(map, "40ch in Halt in the Woods") == place(0, 0, 40)
 }
 
-test "every place reads back as it was written" (plans: List<SectionPlan>) {
-  map = samples.planned(plans)
+test "every place reads back as it was written" (sketches: List<SectionSketch>) {
+  map = samples.sketched(sketches)
   for spot in samples.every_place(map) { expect read(map, write(map, spot)) == spot }
 }
 
-test "every place reads back in any capitals" (plans: List<SectionPlan>) {
-  map = samples.planned(plans)
+test "every place reads back in any capitals" (sketches: List<SectionSketch>) {
+  map = samples.sketched(sketches)
   for spot in samples.every_place(map) {
     text = write(map, spot)
     expect read(map, text.upper_ascii()) == spot and read(map, text.lower_ascii()) == spot
   }
 }
 
-test "no new track makes a number that fell in a gap acceptable" (plans: List<SectionPlan>) {
+test "no new track makes a number that fell in a gap acceptable" (sketches: List<SectionSketch>) {
   // Each map is the one before it with a section added.
-  maps = List.filled_by(7, size => samples.stretched(samples.planned(plans.first_items(size)), 2))
+  maps =
+    List.filled_by(7, size => samples.stretched(samples.sketched(sketches.first_items(size)), 2))
   for number in 0..=32 {
     var fell_in_gap = false
     for map in maps {

@@ -1,5 +1,5 @@
 import ./railway { Join, Section }
-import ./samples { SectionPlan, cutting, place, quarry, valley }
+import ./samples { SectionSketch, cutting, place, quarry, valley }
 
 test "a route that turns back at the start of a branch reaches the main line there" {
   var map = valley()
@@ -11,10 +11,10 @@ test "a route that turns back at the start of a branch reaches the main line the
 }
 
 test "a route reaches just the places that are no yards from a step of its walk" (
-  plans: List<SectionPlan>,
+  sketches: List<SectionSketch>,
   picks: (u8, u8),
 ) {
-  map = samples.planned(plans)
+  map = samples.sketched(sketches)
   places = samples.every_place(map)
   (from, to) = (places[Int(picks.0) % places.size], places[Int(picks.1) % places.size])
   steps = samples.walk(map, from, to)

@@ -7,6 +7,7 @@ import ./position
 import ./railway { Place, Railway, is_same_but_for_capitals }
 import ./sheet
 
+// Why a row was refused.
 pub type Reasons = List<Text> where it.size > 0
 
 // A refused row has no place, so nothing can be measured from it.

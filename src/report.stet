@@ -9,7 +9,7 @@ pub spec fn span_text(railway: Railway, from: Place, to: Place) -> [u8] {
   position.place_text(railway, from) + " to " + position.place_text(railway, to)
 }
 
-pub spec fn length_text(yards: Int) -> [u8] {
+pub spec fn length_with_yards_text(yards: Int) -> [u8] {
   notation.length_text(yards) + " (" + decimal_with_commas(yards) + " yd)"
 }
 
@@ -67,41 +67,49 @@ pub fn span(railway: Railway, from: Place, to: Place) -> Text {
 // The new figure, and if it has changed, the old one and a line for each adjustment.
 pub fn figures(railway: Railway, measured: Measurement) -> List<Text> {
   claim if measured.yards == measured.old_yards {
-    result.size == 1 and result[0] == length_text(measured.yards) + ", unchanged"
+    result.size == 1 and result[0] == length_with_yards_text(measured.yards) + ", unchanged"
   } else {
     result.size == 1 + measured.adjustments.size
-      and result[0] == length_text(measured.yards) + ", was " + length_text(measured.old_yards)
+      and result[0]
+        == length_with_yards_text(measured.yards)
+          + ", was "
+          + length_with_yards_text(measured.old_yards)
   }
 
-  // Each line after the first has one adjustment's amount, lined up, and then its reason.
+  // Each line after the first has one adjustment's amount, lined up, and then its cause.
   claim every at in 1..result.size {
     adjustment = measured.adjustments[at - 1]
-    words = reason(railway, adjustment)
+    words = cause_in_words(railway, adjustment)
     any width: Int {
       result[at] == "  ".bytes + signed_text(adjustment.yards).pad_start(width, ' ') + "  " + words
     }
   }
 
-  if not measured.is_changed() { return ["{length(measured.yards)}, unchanged"] }
+  if not measured.is_changed() { return ["{length_with_yards(measured.yards)}, unchanged"] }
 
-  var lines: List<Text> = ["{length(measured.yards)}, was {length(measured.old_yards)}"]
+  var lines: List<Text> = [
+    "{length_with_yards(measured.yards)}, was {length_with_yards(measured.old_yards)}",
+  ]
   var width = 0
   for each in measured.adjustments { width = max(width, signed(each.yards).size) }
   for each in measured.adjustments {
-    lines.push("  {signed(each.yards).pad_start(width)}  {reason(railway, each)}")
+    lines.push("  {signed(each.yards).pad_start(width)}  {cause_in_words(railway, each)}")
   }
 
   lines
 }
 
-pub fn length(yards: Int) -> Text { "{notation.length(yards)} ({yards.with_commas()} yd)" }
+// As in 34ch (748 yd).
+pub fn length_with_yards(yards: Int) -> Text {
+  "{notation.length(yards)} ({yards.with_commas()} yd)"
+}
 
 fn signed(yards: Int) -> Text {
   "{if yards < 0 { "-" } else { "+" }}{notation.length(yards.abs())}"
 }
 
-fn reason(railway: Railway, adjustment: Adjustment) -> Text {
-  match adjustment.reason {
+fn cause_in_words(railway: Railway, adjustment: Adjustment) -> Text {
+  match adjustment.cause {
     :crossing(from, to) => crossing(railway, from, to)
     :doubled_back(leg) => {
       stretch = "{notation.position(leg.from)} to {position.write(railway, leg.last())}"

@@ -1,5 +1,5 @@
 import ./old_module { OldModule }
-import ./samples { SectionPlan, cutting, deviation, mileage, place, quarry, riverside, valley }
+import ./samples { SectionSketch, cutting, deviation, mileage, place, quarry, riverside, valley }
 
 fn chains(from: Place, to: Place) -> Int { distance(valley(), from, to) / 22 }
 
@@ -28,8 +28,8 @@ test "within a section, a distance is the old module's" (from: Mileage, to: Mile
   expect yards == OldModule.subtract(from, to)
 }
 
-test "every distance is what pacing it out gives" (plans: List<SectionPlan>) {
-  map = samples.planned(plans)
+test "every distance is what pacing it out gives" (sketches: List<SectionSketch>) {
+  map = samples.sketched(sketches)
   places = samples.every_place(map)
   for from in places {
     paces = samples.paced_from(map, from)

@@ -57,34 +57,39 @@ pub fn valley_with_wharf() -> Railway {
 
 // Tiny sections with much the same numbers, so that gaps, repeats and shared ends are common.
 type Small = Int where 0 <= it <= 7
-pub data SectionPlan { start: Small, extra_yards: Small, parent: Small, branch_at: Small? }
+pub data SectionSketch { start: Small, extra_yards: Small, parent: Small, branch_at: Small? }
 
 // Names that are easy to confuse, or awkward in a position or a CSV file.
 const names: List<Text> = [
   "Main", "Cwm, \"TŶ\"", "Main line", "Halt in Main", "Cwm, \"Tŷ\"", "in", "1m",
 ]
 
-pub fn planned(plans: [SectionPlan]) -> Railway {
+pub fn sketched(sketches: [SectionSketch]) -> Railway {
   var railway = Railway(Section { name: names[0], start: 2, end: 6, join: none })
-  for plan in plans.first_items(6) {
-    index = plan.parent % railway.sections.size
+  for sketch in sketches.first_items(6) {
+    index = sketch.parent % railway.sections.size
     parent = railway.sections[index]
-    at = Place { section: index, mileage: min(parent.start + (plan.branch_at else 8), parent.end) }
+    at = Place {
+      section: index,
+      mileage: min(parent.start + (sketch.branch_at else 8), parent.end),
+    }
+
     as_break = Join { kind: :numbering_break, at }
-    is_break = plan.branch_at is none and not railway.sections.any(other => other.join == as_break)
+    is_break =
+      sketch.branch_at is none and not railway.sections.any(other => other.join == as_break)
     railway.add(Section {
       name: names[railway.sections.size],
-      start: plan.start,
-      end: plan.start + 1 + plan.extra_yards,
+      start: sketch.start,
+      end: sketch.start + 1 + sketch.extra_yards,
       join: if is_break { as_break } else { Join { kind: :junction, at } },
-      note: if plan.start % 2 == 0 { "" } else { "rebuilt, 196{plan.start}" },
+      note: if sketch.start % 2 == 0 { "" } else { "rebuilt, 196{sketch.start}" },
     })
   }
 
   railway
 }
 
-// How far to stretch a planned railway, so that its figures run to chains and miles.
+// How far to stretch a sketched railway, so that its figures run to chains and miles.
 pub table Scale | times: Int {
   yard          | 1
   half_chain    | 11

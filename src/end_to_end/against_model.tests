@@ -4,12 +4,17 @@ import ../exports { Style }
 import ../main { failed, with_map }
 import ../model { Asset, Beside, Job, Line, Report, Written }
 import ../plan_model
-import ../samples { Scale, SectionPlan }
+import ../samples { Scale, SectionSketch }
 
-data Drawn { plans: List<SectionPlan>, scale: Scale, style: Style }
+data Drawn { sketches: List<SectionSketch>, scale: Scale, style: Style }
 
 fn with_drawn_map(drawn: Drawn, scene: fn(Line)) {
-  line = Line { map: samples.planned(drawn.plans), times: drawn.scale.times, style: drawn.style }
+  line = Line {
+    map: samples.sketched(drawn.sketches),
+    times: drawn.scale.times,
+    style: drawn.style,
+  }
+
   with_map(line.style.map(samples.stretched(line.map, line.times)), () => scene(line))
 }
 
