@@ -2,7 +2,7 @@
 // group for each command. end_to_end/ has the comparisons with the model, and a file for each rule
 // that several commands share.
 import server/scenarios { CommandResult, run_command, write_file }
-import ./samples { valley_map }
+import ./samples { sample_works, valley_map }
 
 // The machine starts with one file, map.csv.
 pub fn with_map(map: [u8], scene: fn()) {
@@ -47,6 +47,21 @@ test "help lists plan" with scenarios {
 }
 
 // ---- works
+
+const readme: Str = embed "../README.md"
+
+fn as_code_block(text: Str) -> Text {
+  text.lines().map(line => if line == "" { "\n" } else { "    {line}\n" }).join("")
+}
+
+test "the example in README.md runs as shown" with scenarios {
+  with_samples(() => {
+    write_file("works.csv", sample_works)
+    ran = run_command("works map.csv works.csv")
+    expect ran.exit_code == 1 and ran.stdout.ends_with(" 1 refused\n")
+    expect readme.contains(as_code_block(each(valley_map, sample_works, ran.stdout)))
+  })
+}
 
 test "works exits with 1 only if a job was refused" with scenarios {
   with_samples(() => {

@@ -1,6 +1,6 @@
 import ./exports
 import ./railway { Section }
-import ./samples { mileage, valley }
+import ./samples { mileage, sample_assets, sample_works, valley }
 import ./sheet
 
 fn works_in(map: Railway, text: Str) -> Findings { works(map, records.jobs(map, text)) }
@@ -247,9 +247,6 @@ test "the line needn't start at milepost zero" {
   map = Railway(Section { name: "Main", start: mileage(12, 40), end: mileage(20, 0), join: none })
   expect assets_in(map, "asset,position\nBridge,13m\n").text().contains("40ch (880 yd), unchanged")
 }
-
-const sample_works: Str = embed "../sample/works.csv"
-const sample_assets: Str = embed "../sample/assets.csv"
 
 test "the samples that README.md runs have the verdicts that they're there to show" {
   expect works_in(valley(), sample_works).entries.map(entry => entry.verdict)

@@ -8,8 +8,10 @@ pub const deviation = 2
 pub const quarry = 3
 pub const wharf = 4
 
-// The file that describes `valley`.
+// The files in sample/. The map describes `valley`.
 pub const valley_map: Str = embed "../sample/map.csv"
+pub const sample_works: Str = embed "../sample/works.csv"
+pub const sample_assets: Str = embed "../sample/assets.csv"
 
 pub const no_dittos = `a lone " can't be used as a ditto mark`
 
