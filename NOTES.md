@@ -45,7 +45,11 @@
 
 **Explanations**
 - An adjustment corrects the old subtraction, so a gap can add yards and a repeat can take them off.
-  That happens only on a route that turns back, as README.md defines it, or that covers no track.
+  That happens only on a route that covers no track, or that turns back. A route turns back if it
+  heads both toward the start of the line and away from it, even if only by stepping over a break or a
+  junction at one end.
+- An explanation follows the route. It has an adjustment for each break or junction crossed and for
+  each section where the route doubles back, and then one more if the ends are numbered in reverse.
 - A distance whose gaps and repeats cancel out is reported as unchanged, with no explanation.
 
 **Plans**

@@ -167,96 +167,43 @@ column, beside which such headings are ignored. A column headed `Branch` or `Sec
 with no warning.
 
 ## What's proved
-These hold for every map and every record, in any run that ends without a crash. None of them
-covers the words that give the reason for an adjustment or a refusal, which are only tested.
+Stet proves the following for every input, in any run that ends without a crash. The proofs take the C
+module's reading of a number as given, and rely on Stet's libraries, such as the one that splits CSV.
 
-**Distances**
-- Along one route, adjoining distances add up to the whole, to the yard.
-- A distance is the length of a route that changes section only at the map's breaks and junctions,
-  and is never in a section twice. It's never negative, is the same both ways, and is never longer
-  than going by way of a third place.
-- A distance within one section is the old module's figure.
+- **A distance is the track that you would walk.** Within one section, it's the old module's figure.
+  Along one route, adjoining distances add up to the whole, to the yard.
+- **An explanation adds up.** The old figure and its adjustments make the new figure. There's an
+  adjustment for each break or junction crossed, and none is there just to make the sum balance.
+- **A position is never guessed.** If a section is named for it, it's placed just when that section has
+  its number. Otherwise it's placed just when exactly one spot has its number, and that isn't in a gap.
+  The capitals of A to Z in a section's name make no difference.
+- **A file that's accepted is read as it's written.** Each CSV row that isn't blank is read in order,
+  and each cell comes from under its own heading. The file meets the rules above for ditto marks and
+  for the `section` column.
+- **A report is about what the command was given.** `works` and `assets` give each row an entry, with
+  the right places and figures, and count the entries correctly. A row is refused just when the rules
+  above say so. The exit code is 1 rather than 0 just when something was refused.
+- **A plan leaves nothing out.** Each job lists just the assets on its track, at the right distances,
+  and just the jobs that share a yard with it. Every yard is on some job or in just one listed stretch,
+  and never both. The totals are right, and a refused row adds nothing to any length or list.
 
-**Explanations**
-- The old figure and the adjustments listed under it, such as `-6ch`, add up to the new figure.
-- There's one adjustment for each break or junction crossed, and one for each section where the route
-  doubles back, in the route's order. One more follows if the ends are numbered in reverse. There are
-  no others, and the size and sign of each follow from its reason.
-- On a route that covers some track and never turns back, a gap takes its length off, a repeat adds
-  its own, and nothing is put down to doubling back. A route turns back if it heads both toward the
-  start of the line and away from it, even if only by stepping over a break or a junction at one end.
+Two things are checked on every call instead: that the C module subtracts correctly, and that any
+mileage it reads is in range. If either is false, the run stops.
 
-**Positions**
-- A position's number is the old module's answer for the text before the first ` in `, in any
-  capitals, and its section's name is the text after that. With no ` in `, the name is its row's
-  `section` cell, if that's filled.
-- A position with no name is placed if exactly one spot has its number, and the number isn't in a gap.
-- A position that names a section, in any capitals of A to Z, is placed there if that section has its
-  number.
-- Every other position is refused, as is one that the old module can't read.
-- The capitals of A to Z in a name, a `section` cell or the word `in` never change where a position is
-  placed. That the C code ignores them in a number is only tested.
-
-**Files**
-- No file that's accepted has a cell that looks like ditto marks, by the rule above.
-- Each cell comes from under its own heading, whatever spaces, no-break spaces, zero-width spaces or
-  byte-order marks are at that heading's ends.
-- A file with `section` in a heading, in any capitals, is refused or has its `section` column read.
-- A map that's accepted has a section for each row that isn't blank, in order, with that row's name,
-  ends, join and note.
-- Its sections' names differ in more than the capitals of A to Z. Their numbers rise, and each but the
-  first joins the track of an earlier one. A break is at the end of a section, and only one section
-  follows it.
-- A name in `follows` or `leaves` means the earlier section of that name, in any capitals of A to Z.
-
-**Reports**
-- If a command is run and exits with 0 or 1, its standard output is the report for the files and
-  positions that it was given, and nothing else. `distance` prints none if it refuses a position.
-- `works` and `assets` have an entry for each row that isn't blank, in order. A row is refused just
-  when one of its own positions is, or its `section` cell is filled and they all name other sections,
-  or it's a job from 1m or more whose `to` has no `m` or `M` and names no section.
-- Any other row's entry has its own places, its new figure and, if the old one differs, that and each
-  adjustment's amount, in the right miles, chains and yards.
-- A placed position is shown with the map's own spelling of its section, after a small `in`.
-- `assets` measures from the start of the line, and its first line names that place.
-- A control character in a name or a note is shown as `�`, and the rest of its entry is kept.
-- The last line of `works` or `assets` counts the entries that are unchanged, changed and refused.
-- The exit code is 1 rather than 0 just when something was refused.
-
-**Plans**
-- `plan` reads and refuses rows as `works` and `assets` do, and gives each job and each refused asset
-  the entry that they would. It prints its four parts in order, and nothing else.
-- An asset is listed under a job just when it's on that job's track, which is to say that going from
-  end to end by way of it is no farther. It's listed once, with its own position and its distance
-  from the job's `from`. The nearest come first, and ties are in the file's order.
-- A job lists another just when they have a yard in common, once and in the file's order. The length
-  and the ends of what they share are only tested.
-- Every yard is on some job or in just one listed stretch, and never both. The stretches are in the
-  map's order and then by rising number, and each is as long as it can be within its section.
-- `Jobs added up` is the sum of the jobs' lengths, `Track covered` is the number of yards that are on
-  some job, and `Track not covered` is the sum of the stretches. Those last two add up to the whole
-  railway.
-- A refused row adds nothing to any length, stretch or list. The last total counts such rows in both
-  files, and the exit code is 1 rather than 0 just when there are any.
-
-The proofs stop at the C code, whose reading of a number they take as given. They also rely on the
-claims of Stet's own libraries, such as how CSV is split into cells.
-
-## What's checked on every call
-That the C code subtracts correctly, and that any mileage it reads is in range. If not, the run stops.
+`stet prove --list-claims` prints the exact claims, some of which say more than this.
 
 ## What's only tested
-- That the C code reads a position correctly. It's compared with a plain model, on some 50,000 short
-  texts and on random longer ones.
-- That a good file or command line is accepted, what's done with a bad one, exit codes 2 and 3, and
-  that nothing crashes.
-- That the rule for ditto marks is enough to keep a row from being lost between two of them, in a
-  sheet whose lines each have a cell for every heading.
-- The words that give the reason for an adjustment or a refusal, including the positions and notes in
-  them, how they spell a section, whether they call a break a gap or a repeat, which gap they name and
-  which sections they offer.
-- The length and the ends of the track that two jobs share.
-- Line numbers.
+- The C module reads a number correctly, in any capitals. It's compared with a plain model, on some
+  50,000 short texts and on random longer ones.
+- A good file or command line is accepted, and a bad one gets the right message and exit code 2. Lost
+  output gets exit code 3, and nothing crashes.
+- The words that explain an adjustment or a refusal are right, including the positions, sections and
+  notes in them, and whether they call a break a gap or a repeat.
+- The length and the ends of the track that two jobs share are right, and so are line numbers.
+- Outside its two limits, the rule for ditto marks keeps a row from being lost between two of them.
 
-Random maps and records are also written out as CSV, in several styles and capitals. Each command's
-whole output and exit code are then compared with a model that walks the track a yard at a time.
+The tests also write out random maps and records as CSV, in several styles and capitals. They compare
+each command's whole output and exit code with a model that walks the track a yard at a time. No test
+covers exit codes 101 and 141, or a missing C module.
+
+To run the proofs and the tests, use `stet prove` and then `stet test --scripts`.
