@@ -143,8 +143,9 @@ Each job is compared with every asset and every other job. A plan of 2,000 short
 assets takes well under a second, and one with ten times as many of each up to half a minute.
 
 ## How files are read
-A file that's refused gives no report, and is named with the line that's at fault. A control
-character in a name or a note, such as a line break, is shown as `�`.
+A file that's refused gives no report, and is named with the line that's at fault. Extra columns are
+ignored, as far as the rules below allow. A control character in a name or a note, such as a line
+break, is shown as `�`.
 
 **Ditto marks.** CSV takes two lone `"` for the quotes around one cell, which would swallow the rows
 between them. So a file is refused if any cell, even in an ignored column, holds both a comma and a
@@ -180,12 +181,12 @@ module's reading of a number as given, and rely on Stet's libraries, such as the
 - **A file that's accepted is read as it's written.** Each CSV row that isn't blank is read in order,
   and each cell comes from under its own heading. The file meets the rules above for ditto marks and
   for the `section` column.
-- **A report is about what the command was given.** `works` and `assets` give each row an entry, with
-  the right places and figures, and count the entries correctly. A row is refused just when the rules
-  above say so. The exit code is 1 rather than 0 just when something was refused.
-- **A plan leaves nothing out.** Each job lists just the assets on its track, at the right distances,
-  and just the jobs that share a yard with it. Every yard is on some job or in just one listed stretch,
-  and never both. The totals are right, and a refused row adds nothing to any length or list.
+- **A report is about what the command was given.** `works` and `assets` give each of those rows an
+  entry, with the right places and figures, and count the entries correctly. A row is refused just when
+  the rules above say so. The exit code is 1 rather than 0 just when something was refused.
+- **A plan accounts for every yard.** Each is on some job or in just one listed stretch, and never both.
+  A job lists just the assets on its track, at the right distances, and just the jobs that share a yard
+  with it. The totals are right, and a refused row adds nothing to any length or list.
 
 Two things are checked on every call instead: that the C module subtracts correctly, and that any
 mileage it reads is in range. If either is false, the run stops.
